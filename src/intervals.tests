@@ -1,6 +1,4 @@
-fn hours(start: Int, end: Int) -> Interval {
-  Interval { start: Moment.epoch() + start * 1h, end: Moment.epoch() + end * 1h }
-}
+import ./times { hours }
 
 test "touching pieces are joined, in whatever order they come" {
   expect join_touching([hours(13, 17), hours(10, 12), hours(8, 10)])
