@@ -1,0 +1,76 @@
+// The ranked rules that a user supplies.
+
+// What has to happen before a rule can claim time. Only the time that the rule counts goes toward
+// it.
+pub type Threshold = daily(after: Duration) | weekly(after: Duration)
+
+// Whether time that another rule has claimed counts toward a rule's threshold. Time that no rule
+// claims always counts, and so does the rule's own.
+pub type Counting = all | unclaimed | all_except(rules: List<Text>)
+
+// Rules have different names, but several may give time the same class.
+pub data Rule { name: Text, class: Text, threshold: Threshold, counts: Counting }
+
+// Whether the rule counts time that went to the rule named `claimant`, or to none.
+pub fn Rule.counts_time_of(self, claimant: Str?) -> Bool {
+  other = claimant else return true
+  if other == @name { return true }
+  match @counts {
+    :all => true
+    :unclaimed => false
+    :all_except(ignored) => not ignored.any(name => name == other)
+  }
+}
+
+pub type Policy { pub readonly rules: List<Rule>, pub readonly base_class: Text }
+
+pub data InvalidRule { name: Text, problem: RuleProblem }
+
+// Each of these would otherwise give wrong totals with no sign of it.
+pub type RuleProblem =
+  | duplicate_name
+  | ignores_unknown_rule(Text)
+  | ignores_itself
+  | negative_duration
+
+pub InvalidRule is Shown {
+  fn text(self) -> Text {
+    "the rule \"{@name}\" " + match @problem {
+      :duplicate_name => "has the same name as another"
+      :ignores_unknown_rule(other) => "ignores \"{other}\", which isn't the name of a rule"
+      :ignores_itself => "ignores itself"
+      :negative_duration => "has a negative duration"
+    }
+  }
+}
+
+// The rules are in order of rank: time goes to the first one whose threshold has been reached, and
+// has `base_class` if there's none.
+pub fn Policy.new(rules: [Rule], base_class: Str = "regular") -> Policy fails InvalidRule {
+  claim if succeeds { result.rules == rules and result.base_class == base_class }
+
+  for rule in rules {
+    if (naming_problem(rule, rules) else threshold_problem(rule.threshold)) is some(problem) {
+      fail InvalidRule { name: rule.name, problem }
+    }
+  }
+
+  Policy { rules, base_class }
+}
+
+fn naming_problem(rule: Rule, rules: [Rule]) -> RuleProblem? {
+  if rules.count(other => other.name == rule.name) > 1 { return :duplicate_name }
+  :all_except(ignored) = rule.counts else return none
+  for name in ignored {
+    if name == rule.name { return :ignores_itself }
+    if not rules.any(other => other.name == name) { return :ignores_unknown_rule(name) }
+  }
+
+  none
+}
+
+fn threshold_problem(threshold: Threshold) -> RuleProblem? {
+  match threshold {
+    :daily(after) | :weekly(after) => if after < 0s { :negative_duration } else { none }
+  }
+}

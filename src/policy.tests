@@ -1,0 +1,42 @@
+fn weekly(counts: Counting) -> Rule {
+  Rule { name: "weekly", class: "overtime", threshold: :weekly(after: 40h), counts }
+}
+
+fn daily() -> Rule {
+  Rule { name: "daily", class: "overtime", threshold: :daily(after: 8h), counts: :all }
+}
+
+fn problem_with(rules: [Rule]) -> Text? {
+  _ = Policy.new(rules) catch e { return "{e}" }
+  none
+}
+
+test "a rule counts another's time only if it's told to" {
+  expect weekly(:all).counts_time_of("daily")
+  expect not weekly(:unclaimed).counts_time_of("daily")
+  expect not weekly(:all_except(["daily"])).counts_time_of("daily")
+  expect weekly(:all_except(["daily"])).counts_time_of("sunday")
+}
+
+test "a rule always counts unclaimed time and its own" {
+  expect weekly(:unclaimed).counts_time_of(none)
+  expect weekly(:unclaimed).counts_time_of("weekly")
+}
+
+test "rules may share a class, and ignore a rule of any rank" {
+  expect problem_with([]) is none
+  expect problem_with([daily(), weekly(:all_except(["daily"]))]) is none
+  expect problem_with([weekly(:all_except(["daily"])), daily()]) is none
+}
+
+test "a mistake in a name is refused" {
+  expect problem_with([daily(), daily()]) == `the rule "daily" has the same name as another`
+  expect problem_with([weekly(:all_except(["weekly"]))]) == `the rule "weekly" ignores itself`
+  expect problem_with([daily(), weekly(:all_except(["overtime"]))])
+    == `the rule "weekly" ignores "overtime", which isn't the name of a rule`
+}
+
+test "a negative duration is refused" {
+  threshold: Threshold = each(:daily(-1m), :weekly(-1m))
+  expect problem_with([Rule { ..daily(), threshold }]) == `the rule "daily" has a negative duration`
+}
