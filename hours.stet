@@ -2,19 +2,33 @@
 
 pub module
 
-import ./src/calendar
+import ./src/calendar as calendars
 import ./src/intervals
-import ./src/policy
+import ./src/policy as policies
+import ./src/stretches
 
 pub type Interval = intervals.Interval
 pub type ActivityError = intervals.ActivityError
 
-pub type Calendar = calendar.Calendar
-pub type Period = calendar.Period
+pub type Calendar = calendars.Calendar
+pub type Period = calendars.Period
+pub type OutsideCalendar = calendars.OutsideCalendar
 
-pub type Policy = policy.Policy
-pub type Rule = policy.Rule
-pub type Threshold = policy.Threshold
-pub type Counting = policy.Counting
-pub type InvalidRule = policy.InvalidRule
-pub type RuleProblem = policy.RuleProblem
+pub type Policy = policies.Policy
+pub type Rule = policies.Rule
+pub type Threshold = policies.Threshold
+pub type Counting = policies.Counting
+pub type InvalidRule = policies.InvalidRule
+pub type RuleProblem = policies.RuleProblem
+
+pub type Stretch = stretches.Stretch
+
+// Classifies the activity of one person or machine. The intervals may come in any order, and may
+// touch. Every rule starts from nothing, as if there had been no activity before them.
+pub fn classify(activity: [Interval], calendar: Calendar, policy: Policy) -> List<Stretch>
+    fails ActivityError | OutsideCalendar {
+  joined = intervals.join_touching(activity)
+  if policy.needs(:day) { calendars.check_coverage(calendar, :day, joined) }
+  if policy.needs(:week) { calendars.check_coverage(calendar, :week, joined) }
+  stretches.cut(joined, calendar, policy)
+}

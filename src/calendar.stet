@@ -6,6 +6,15 @@ pub type Period = day | week
 
 pub type Calendar { pub readonly days: List<Moment>, pub readonly weeks: List<Moment> }
 
+// Activity beyond the boundaries would otherwise pile up in one endless day or week.
+pub data OutsideCalendar { interval: Interval, period: Period }
+
+pub OutsideCalendar is Shown {
+  fn text(self) -> Text {
+    "the calendar's {@period.name}s don't cover the activity from {@interval}"
+  }
+}
+
 // A moment, with the numbers of the day and the week that it's in.
 internal data Position { now: Moment, day: Size, week: Size }
 
@@ -23,8 +32,15 @@ fn in_order(boundaries: [Moment]) -> List<Moment> {
   sorted
 }
 
+pub fn check_coverage(calendar: Calendar, period: Period, activity: [Interval])
+    fails OutsideCalendar {
+  if activity.first_where(interval => not calendar.covers(period, interval)) is some(interval) {
+    fail OutsideCalendar { interval, period }
+  }
+}
+
 // Whether all of an interval lies between the first boundary and the last.
-internal fn Calendar.covers(self, period: Period, interval: Interval) -> Bool {
+fn Calendar.covers(self, period: Period, interval: Interval) -> Bool {
   boundaries = match period {
     :day => @days[..]
     :week => @weeks[..]

@@ -1,5 +1,7 @@
 // The ranked rules that a user supplies.
 
+import ./calendar { Period }
+
 // What has to happen before a rule can claim time. Only the time that the rule counts goes toward
 // it.
 pub type Threshold = daily(after: Duration) | weekly(after: Duration)
@@ -56,6 +58,14 @@ pub fn Policy.new(rules: [Rule], base_class: Str = "regular") -> Policy fails In
   }
 
   Policy { rules, base_class }
+}
+
+// Whether some rule needs the calendar to have boundaries for this period.
+pub fn Policy.needs(self, period: Period) -> Bool {
+  @rules.any(rule => match rule.threshold {
+    :daily(_) => period == :day
+    :weekly(_) => period == :week
+  })
 }
 
 fn naming_problem(rule: Rule, rules: [Rule]) -> RuleProblem? {

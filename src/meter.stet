@@ -1,0 +1,54 @@
+// One rule's progress toward its threshold.
+//
+// A meter remembers only the time that its rule has counted. Nothing resets it at a boundary: a
+// reading works out how much of what it remembers still applies.
+
+import ./calendar { Position }
+import ./policy { Rule }
+
+internal type Meter {
+  pub readonly rule: Rule,
+  // Where the latest counted time began.
+  latest: Position? = none,
+  // The time that had been counted toward the threshold when that ended.
+  time: Duration = 0s,
+}
+
+// A reading holds until the next boundary or gap in the activity, at most.
+internal type Reading = reached | short_by(Duration)
+
+internal fn Reading.is_reached(self) -> Bool { self is :reached }
+
+internal fn Meter.new(rule: Rule) -> Meter { Meter { rule } }
+
+internal fn Meter.reading(self, at: Position) -> Reading {
+  match @rule.threshold {
+    :daily(after) | :weekly(after) => @time_reading(after, at)
+  }
+}
+
+// Takes in a stretch of activity from `at` to `end`, which crosses no boundary.
+internal fn Meter.record(edit self, at: Position, end: Moment, claimant: Str?) {
+  // Time that the rule is told to ignore leaves no trace.
+  claim if not @rule.counts_time_of(claimant) { self == old self }
+  claim @rule == old @rule
+
+  if not @rule.counts_time_of(claimant) { return }
+  @time = @time_counted(at) + (end - at.now)
+  @latest = at
+}
+
+fn Meter.time_reading(self, after: Duration, at: Position) -> Reading {
+  counted = @time_counted(at)
+  if counted >= after { :reached } else { :short_by(after - counted) }
+}
+
+fn Meter.time_counted(self, at: Position) -> Duration {
+  latest = @latest else return 0s
+  still_applies = match @rule.threshold {
+    :daily(_) => at.day == latest.day
+    :weekly(_) => at.week == latest.week
+  }
+
+  if still_applies { @time } else { 0s }
+}

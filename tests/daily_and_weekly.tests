@@ -1,0 +1,76 @@
+import hours { Calendar, OutsideCalendar, Policy, Stretch }
+import ./helpers { at, claimed, rule, shift, shifts, three_weeks }
+
+test "an interval is cut at the exact crossing point" {
+  policy = Policy.new([rule("daily", :daily(8h))], base_class: "standard")
+  activity = [shift(0, 8h, 12h + 1us), shift(0, 13h, 19h)]
+  crossing = at(0, 17h - 1us)
+  expect hours.classify(activity, three_weeks(), policy) == [
+    Stretch { start: at(0, 8h), end: at(0, 12h + 1us), class: "standard", rule: none },
+    Stretch { start: at(0, 13h), end: crossing, class: "standard", rule: none },
+    Stretch { start: crossing, end: at(0, 19h), class: "premium", rule: "daily" },
+  ]
+}
+
+test "stopping exactly at a threshold earns nothing" {
+  expect claimed(shifts(0, 4, 9h, 17h), [rule("daily", :daily(8h)), rule("weekly", :weekly(40h))])
+    == []
+}
+
+test "a daily count starts again in the middle of a night shift" {
+  expect claimed([shift(0, 14h, 33h)], [rule("daily", :daily(8h))])
+    == ["0 22:00-24:00 daily", "1 8:00-9:00 daily"]
+}
+
+test "a boundary that doesn't change the rule leaves no cut" {
+  expect claimed([shift(6, 20h, 28h)], [rule("always", :daily(0s))]) == ["6 20:00-28:00 always"]
+}
+
+test "a week may start in the middle of a day" {
+  calendar = Calendar.new(weeks: [at(-3, 12h), at(4, 12h), at(11, 12h)])
+  expect claimed(shifts(0, 4, 7h, 16h), [rule("weekly", :weekly(40h))], calendar)
+    == ["4 11:00-12:00 weekly"]
+}
+
+test "time goes to the highest-ranked rule that has reached its threshold" {
+  (double, daily) = (rule("double", :daily(12h)), rule("daily", :daily(8h)))
+  expect claimed([shift(0, 6h, 20h)], [double, daily])
+    == ["0 14:00-18:00 daily", "0 18:00-20:00 double"]
+  expect claimed([shift(0, 6h, 20h)], [daily, double]) == ["0 14:00-20:00 daily"]
+}
+
+test "daily overtime brings weekly overtime closer only if it's counted" {
+  activity = [shift(0, 6h, 20h)] + shifts(1, 5, 8h, 15h)
+  daily = [rule("double", :daily(12h)), rule("daily", :daily(8h))]
+  long_day: List<Text> = ["0 14:00-18:00 daily", "0 18:00-20:00 double"]
+  expect claimed(activity, daily + [rule("weekly", :weekly(40h), :all)])
+    == long_day + ["4 13:00-15:00 weekly", "5 8:00-15:00 weekly"]
+  expect claimed(activity, daily + [rule("weekly", :weekly(40h), :all_except(["daily"]))])
+    == long_day + ["5 10:00-15:00 weekly"]
+  expect claimed(activity, daily + [rule("weekly", :weekly(40h), :unclaimed)])
+    == long_day + ["5 12:00-15:00 weekly"]
+}
+
+test "a rule can ignore one that's ranked below it" {
+  rules = [rule("weekly", :weekly(12h), :unclaimed), rule("daily", :daily(8h))]
+  expect claimed(shifts(0, 1, 8h, 18h), rules) == ["0 16:00-18:00 daily", "1 12:00-18:00 weekly"]
+}
+
+test "a rule that's a microsecond short doesn't slow down the time that it ignores" {
+  rules = [rule("weekly", :weekly(8h + 1us), :unclaimed), rule("daily", :daily(8h))]
+  expect claimed([shift(0, 0h, 24h)], rules) == ["0 8:00-24:00 daily"]
+}
+
+test "activity has to lie within the boundaries that the rules need" {
+  (daily, weekly) = (rule("daily", :daily(8h)), rule("weekly", :weekly(40h)))
+  one_day = Calendar.new(days: [at(0), at(1)])
+  outside = each(shift(0, -1m, 4h), shift(0, 20h, 24h + 1m))
+  expect claimed([outside], [daily], one_day) fails OutsideCalendar {
+    interval: outside,
+    period: :day,
+  }
+
+  expect claimed([shift(0, 1h, 2h)], [weekly], one_day) fails OutsideCalendar { period: :week, .. }
+  expect claimed([shift(0, 1h, 2h)], [daily], one_day) == []
+  expect claimed([], [daily, weekly], Calendar.new()) == []
+}

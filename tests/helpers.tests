@@ -1,0 +1,41 @@
+// Short ways to write cases. Days have 24 hours, and day 0 starts a week.
+
+import hours { Calendar, Counting, Interval, Policy, Rule, Threshold }
+
+pub fn at(day: Int, time: Duration = 0s) -> Moment { Moment.epoch() + day * 24h + time }
+
+pub fn shift(day: Int, start: Duration, end: Duration) -> Interval {
+  Interval { start: at(day, start), end: at(day, end) }
+}
+
+// The same shift on each of the days from `first` to `last`.
+pub fn shifts(first: Int, last: Int, start: Duration, end: Duration) -> List<Interval> {
+  List.filled_by(last - first + 1, index => shift(first + index, start, end))
+}
+
+pub fn three_weeks() -> Calendar {
+  Calendar.new(days: List.filled_by(22, day => at(day)), weeks: [at(0), at(7), at(14), at(21)])
+}
+
+pub fn rule(name: Str, threshold: Threshold, counts: Counting = :all) -> Rule {
+  Rule { name, class: "premium", threshold, counts }
+}
+
+// The stretches that rules claim, each as "day start-end rule".
+pub fn claimed(
+  activity: [Interval],
+  rules: [Rule],
+  calendar: Calendar = three_weeks(),
+) -> List<Text> {
+  hours.classify(activity, calendar, Policy.new(rules)).filter_map(stretch => {
+    name = try stretch.rule
+    day = (stretch.start - at(0)) / 24h
+    "{day} {clock(stretch.start - at(day))}-{clock(stretch.end - at(day))} {name}"
+  })
+}
+
+fn clock(time: Duration) -> Text {
+  require time == time.round_down(1m)
+
+  "{time / 1h}:{(time / 1m % 60).zero_pad(2)}"
+}
