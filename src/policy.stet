@@ -60,6 +60,13 @@ pub fn Policy.new(rules: [Rule], base_class: Str = "regular") -> Policy fails In
   Policy { rules, base_class }
 }
 
+// The base class, and then the rules' classes in order of rank, each once.
+pub fn Policy.classes(self) -> List<Text> {
+  var classes: List<Text> = [@base_class]
+  for rule in @rules { classes.push_unique(rule.class) }
+  classes
+}
+
 // Whether some rule needs the calendar to have boundaries for this period.
 pub fn Policy.needs(self, period: Period) -> Bool {
   @rules.any(rule => match rule.threshold {

@@ -5,7 +5,7 @@ test "an interval is cut at the exact crossing point" {
   policy = Policy.new([rule("daily", :daily(8h))], base_class: "standard")
   activity = [shift(0, 8h, 12h + 1us), shift(0, 13h, 19h)]
   crossing = at(0, 17h - 1us)
-  expect hours.classify(activity, three_weeks(), policy) == [
+  expect hours.classify(activity, three_weeks(), policy).stretches == [
     Stretch { start: at(0, 8h), end: at(0, 12h + 1us), class: "standard", rule: none },
     Stretch { start: at(0, 13h), end: crossing, class: "standard", rule: none },
     Stretch { start: crossing, end: at(0, 19h), class: "premium", rule: "daily" },

@@ -27,7 +27,7 @@ pub fn claimed(
   rules: [Rule],
   calendar: Calendar = three_weeks(),
 ) -> List<Text> {
-  hours.classify(activity, calendar, Policy.new(rules)).filter_map(stretch => {
+  hours.classify(activity, calendar, Policy.new(rules)).stretches.filter_map(stretch => {
     name = try stretch.rule
     day = (stretch.start - at(0)) / 24h
     "{day} {clock(stretch.start - at(day))}-{clock(stretch.end - at(day))} {name}"

@@ -1,0 +1,30 @@
+import hours { Calendar, Interval, Policy, Rule }
+import ./helpers { shifts, three_weeks }
+
+fn overtime_policy() -> Policy {
+  Policy.new([
+    Rule { name: "over 12", class: "double", threshold: :daily(12h), counts: :all },
+    Rule { name: "over 8", class: "overtime", threshold: :daily(8h), counts: :all },
+    Rule { name: "over 40", class: "overtime", threshold: :weekly(40h), counts: :unclaimed },
+  ])
+}
+
+test "rules with the same class share a total, and an unused class has zero" {
+  report = hours.classify(shifts(0, 5, 8h, 17h), three_weeks(), overtime_policy())
+  expect report.totals.keys() == ["regular", "double", "overtime"]
+  expect report.totals.values() == [40h, 0s, 14h]
+}
+
+test "no activity gives no stretches" {
+  report = hours.classify([], three_weeks(), overtime_policy())
+  expect report.stretches == [] and report.totals.values() == [0s, 0s, 0s]
+}
+
+test "the totals are exact from the first moment there is to the last" {
+  start = Moment.checked_from_micros(-(1 << 59)) else panic("that's the first moment")
+  end = Moment.checked_from_micros(1 << 59) else panic("that's the last moment")
+  calendar = Calendar.new(days: [start, end], weeks: [start, end])
+  report = hours.classify([Interval { start, end }], calendar, overtime_policy())
+  expect report.totals.values().map(total => total.micros())
+    == [8h.micros(), (1 << 60) - 12h.micros(), 4h.micros()]
+}
