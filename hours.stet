@@ -18,6 +18,7 @@ pub type OutsideCalendar = calendars.OutsideCalendar
 pub type Policy = policies.Policy
 pub type Rule = policies.Rule
 pub type Threshold = policies.Threshold
+pub type Run = policies.Run
 pub type Counting = policies.Counting
 pub type InvalidRule = policies.InvalidRule
 pub type RuleProblem = policies.RuleProblem

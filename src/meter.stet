@@ -4,7 +4,7 @@
 // reading works out how much of what it remembers still applies.
 
 import ./calendar { Position }
-import ./policy { Rule }
+import ./policy { Rule, Run }
 
 internal type Meter {
   pub readonly rule: Rule,
@@ -12,10 +12,12 @@ internal type Meter {
   latest: Position? = none,
   // The time that had been counted toward the threshold when that ended.
   time: Duration = 0s,
+  // The first day of the run that it was in.
+  run_began: Size = 0,
 }
 
 // A reading holds until the next boundary or gap in the activity, at most.
-internal type Reading = reached | short_by(Duration)
+internal type Reading = reached | short_by(Duration) | out_of_reach
 
 internal fn Reading.is_reached(self) -> Bool { self is :reached }
 
@@ -23,7 +25,11 @@ internal fn Meter.new(rule: Rule) -> Meter { Meter { rule } }
 
 internal fn Meter.reading(self, at: Position) -> Reading {
   match @rule.threshold {
-    :daily(after) | :weekly(after) => @time_reading(after, at)
+    :daily(after) | :weekly(after) | :run_of_days(after, _) => @time_reading(after, at)
+    :consecutive_day(day, after, run) => {
+      day_of_run = at.day - @first_day_of_run(run, at) + 1
+      if day_of_run >= day { @time_reading(after, at) } else { :out_of_reach }
+    }
   }
 }
 
@@ -34,6 +40,7 @@ internal fn Meter.record(edit self, at: Position, end: Moment, claimant: Str?) {
   claim @rule == old @rule
 
   if not @rule.counts_time_of(claimant) { return }
+  if @rule.threshold is :consecutive_day(_, _, run) { @run_began = @first_day_of_run(run, at) }
   @time = @time_counted(at) + (end - at.now)
   @latest = at
 }
@@ -48,7 +55,17 @@ fn Meter.time_counted(self, at: Position) -> Duration {
   still_applies = match @rule.threshold {
     :daily(_) => at.day == latest.day
     :weekly(_) => at.week == latest.week
+    :run_of_days(_, run) => is_same_run(run, latest, at)
+    :consecutive_day(_, _, run) => at.day == latest.day and is_same_run(run, latest, at)
   }
 
   if still_applies { @time } else { 0s }
+}
+
+fn Meter.first_day_of_run(self, run: Run, at: Position) -> Size {
+  if @latest is some(latest) and is_same_run(run, latest, at) { @run_began } else { at.day }
+}
+
+fn is_same_run(run: Run, latest: Position, at: Position) -> Bool {
+  at.day <= latest.day + 1 and (run == :across_weeks or at.week == latest.week)
 }

@@ -4,7 +4,19 @@ import ./calendar { Period }
 
 // What has to happen before a rule can claim time. Only the time that the rule counts goes toward
 // it.
-pub type Threshold = daily(after: Duration) | weekly(after: Duration)
+pub type Threshold =
+  // This much time in one day.
+  | daily(after: Duration)
+  // This much time in one week.
+  | weekly(after: Duration)
+  // This much time in one run of days.
+  | run_of_days(after: Duration, run: Run)
+  // This much time in one day, from this day of a run onward. A run starts with day 1.
+  | consecutive_day(day: Int, after: Duration, run: Run)
+
+// A run is a series of days that each have some counted time. This says whether the end of a week
+// ends it too.
+pub type Run = within_week | across_weeks
 
 // Whether time that another rule has claimed counts toward a rule's threshold. Time that no rule
 // claims always counts, and so does the rule's own.
@@ -34,6 +46,7 @@ pub type RuleProblem =
   | ignores_unknown_rule(Text)
   | ignores_itself
   | negative_duration
+  | day_below_one
 
 pub InvalidRule is Shown {
   fn text(self) -> Text {
@@ -42,6 +55,7 @@ pub InvalidRule is Shown {
       :ignores_unknown_rule(other) => "ignores \"{other}\", which isn't the name of a rule"
       :ignores_itself => "ignores itself"
       :negative_duration => "has a negative duration"
+      :day_below_one => "starts before day 1 of a run"
     }
   }
 }
@@ -72,6 +86,7 @@ pub fn Policy.needs(self, period: Period) -> Bool {
   @rules.any(rule => match rule.threshold {
     :daily(_) => period == :day
     :weekly(_) => period == :week
+    :run_of_days(_, run) | :consecutive_day(_, _, run) => period == :day or run == :within_week
   })
 }
 
@@ -88,6 +103,10 @@ fn naming_problem(rule: Rule, rules: [Rule]) -> RuleProblem? {
 
 fn threshold_problem(threshold: Threshold) -> RuleProblem? {
   match threshold {
-    :daily(after) | :weekly(after) => if after < 0s { :negative_duration } else { none }
+    :consecutive_day(day, _, _) if day < 1 => :day_below_one
+    :daily(after)
+      | :weekly(after)
+      | :run_of_days(after, _)
+      | :consecutive_day(_, after, _) => if after < 0s { :negative_duration } else { none }
   }
 }

@@ -37,6 +37,16 @@ test "a mistake in a name is refused" {
 }
 
 test "a negative duration is refused" {
-  threshold: Threshold = each(:daily(-1m), :weekly(-1m))
+  threshold: Threshold = each(
+    :daily(-1m),
+    :weekly(-1m),
+    :run_of_days(-1m, :within_week),
+    :consecutive_day(7, -1m, :within_week),
+  )
   expect problem_with([Rule { ..daily(), threshold }]) == `the rule "daily" has a negative duration`
+}
+
+test "a run has no day 0" {
+  rule = Rule { ..daily(), threshold: :consecutive_day(0, 0s, :across_weeks) }
+  expect problem_with([rule]) == `the rule "daily" starts before day 1 of a run`
 }

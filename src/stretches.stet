@@ -51,7 +51,7 @@ fn next_stretch(meters: [Meter], at: Position, limit: Moment, base_class: Str) -
       :short_by(left) => if meter.rule.counts_time_of(stretch.rule) {
         stretch.end = min(stretch.end, at.now + left)
       }
-      :reached => {}
+      :reached | :out_of_reach => {}
     }
   }
 
