@@ -19,6 +19,7 @@ pub type Policy = policies.Policy
 pub type Rule = policies.Rule
 pub type Threshold = policies.Threshold
 pub type Run = policies.Run
+pub type RestPremium = policies.RestPremium
 pub type Counting = policies.Counting
 pub type InvalidRule = policies.InvalidRule
 pub type RuleProblem = policies.RuleProblem

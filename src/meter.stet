@@ -4,22 +4,28 @@
 // reading works out how much of what it remembers still applies.
 
 import ./calendar { Position }
-import ./policy { Rule, Run }
+import ./policy { RestPremium, Rule, Run }
+
+// The day and the week that the latest counted time was in, and when it ended.
+data LatestCounted { day: Size, week: Size, end: Moment }
 
 internal type Meter {
   pub readonly rule: Rule,
-  // Where the latest counted time began.
-  latest: Position? = none,
+  latest: LatestCounted? = none,
   // The time that had been counted toward the threshold when that ended.
   time: Duration = 0s,
   // The first day of the run that it was in.
   run_began: Size = 0,
+  // If its shift followed a short rest, when that rest began.
+  short_rest_began: Moment? = none,
+  // Whether a gap in the activity has ended that shift since.
+  has_shift_ended: Bool = false,
 }
 
 // A reading holds until the next boundary or gap in the activity, at most.
-internal type Reading = reached | short_by(Duration) | out_of_reach
+internal type Reading = reached | reached_for(Duration) | short_by(Duration) | out_of_reach
 
-internal fn Reading.is_reached(self) -> Bool { self is :reached }
+internal fn Reading.is_reached(self) -> Bool { self is :reached | :reached_for(_) }
 
 internal fn Meter.new(rule: Rule) -> Meter { Meter { rule } }
 
@@ -30,6 +36,7 @@ internal fn Meter.reading(self, at: Position) -> Reading {
       day_of_run = at.day - @first_day_of_run(run, at) + 1
       if day_of_run >= day { @time_reading(after, at) } else { :out_of_reach }
     }
+    :short_rest(minimum, _, applies) => @rest_reading(minimum, applies, at.now)
   }
 }
 
@@ -40,9 +47,25 @@ internal fn Meter.record(edit self, at: Position, end: Moment, claimant: Str?) {
   claim @rule == old @rule
 
   if not @rule.counts_time_of(claimant) { return }
-  if @rule.threshold is :consecutive_day(_, _, run) { @run_began = @first_day_of_run(run, at) }
+  match @rule.threshold {
+    :consecutive_day(_, _, run) => @run_began = @first_day_of_run(run, at)
+    :short_rest(minimum, _, _) => @short_rest_began = @start_of_short_rest(minimum, at.now)
+    :daily(_) | :weekly(_) | :run_of_days(_, _) => {}
+  }
+
   @time = @time_counted(at) + (end - at.now)
-  @latest = at
+  @latest = LatestCounted { day: at.day, week: at.week, end }
+  @has_shift_ended = false
+}
+
+// Takes in a gap between two intervals. Ignored time isn't one, or it could turn unbroken activity
+// into two shifts with a short rest between them.
+internal fn Meter.record_gap(edit self, gap: Duration) {
+  claim @rule == old @rule
+
+  if @rule.threshold is :short_rest(_, longest_break, _) and gap > longest_break {
+    @has_shift_ended = true
+  }
 }
 
 fn Meter.time_reading(self, after: Duration, at: Position) -> Reading {
@@ -57,6 +80,7 @@ fn Meter.time_counted(self, at: Position) -> Duration {
     :weekly(_) => at.week == latest.week
     :run_of_days(_, run) => is_same_run(run, latest, at)
     :consecutive_day(_, _, run) => at.day == latest.day and is_same_run(run, latest, at)
+    :short_rest(_, _, _) => false
   }
 
   if still_applies { @time } else { 0s }
@@ -66,6 +90,22 @@ fn Meter.first_day_of_run(self, run: Run, at: Position) -> Size {
   if @latest is some(latest) and is_same_run(run, latest, at) { @run_began } else { at.day }
 }
 
-fn is_same_run(run: Run, latest: Position, at: Position) -> Bool {
+fn is_same_run(run: Run, latest: LatestCounted, at: Position) -> Bool {
   at.day <= latest.day + 1 and (run == :across_weeks or at.week == latest.week)
+}
+
+fn Meter.rest_reading(self, minimum: Duration, applies: RestPremium, now: Moment) -> Reading {
+  began = @start_of_short_rest(minimum, now) else return :out_of_reach
+  match applies {
+    :whole_shift => :reached
+    :until_rested if now - began < minimum => :reached_for(minimum - (now - began))
+    :until_rested => :out_of_reach
+  }
+}
+
+// If activity at `now` is in a shift that followed a short rest, returns when that rest began.
+fn Meter.start_of_short_rest(self, minimum: Duration, now: Moment) -> Moment? {
+  latest = try @latest
+  if now - latest.end >= minimum { return none }
+  if @has_shift_ended { latest.end } else { @short_rest_began }
 }

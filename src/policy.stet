@@ -13,6 +13,15 @@ pub type Threshold =
   | run_of_days(after: Duration, run: Run)
   // This much time in one day, from this day of a run onward. A run starts with day 1.
   | consecutive_day(day: Int, after: Duration, run: Run)
+  // A shift that starts less than `minimum` after the one before it ended. A gap in the activity
+  // ends a shift only if it's longer than `longest_break`.
+  | short_rest(minimum: Duration, longest_break: Duration, applies: RestPremium)
+
+// How much of a shift a short rest claims.
+pub type RestPremium =
+  // Up to the moment when the minimum rest would have been over.
+  | until_rested
+  | whole_shift
 
 // A run is a series of days that each have some counted time. This says whether the end of a week
 // ends it too.
@@ -47,6 +56,7 @@ pub type RuleProblem =
   | ignores_itself
   | negative_duration
   | day_below_one
+  | break_as_long_as_rest
 
 pub InvalidRule is Shown {
   fn text(self) -> Text {
@@ -56,6 +66,7 @@ pub InvalidRule is Shown {
       :ignores_itself => "ignores itself"
       :negative_duration => "has a negative duration"
       :day_below_one => "starts before day 1 of a run"
+      :break_as_long_as_rest => "could never apply, as its longest break is a full rest"
     }
   }
 }
@@ -87,6 +98,7 @@ pub fn Policy.needs(self, period: Period) -> Bool {
     :daily(_) => period == :day
     :weekly(_) => period == :week
     :run_of_days(_, run) | :consecutive_day(_, _, run) => period == :day or run == :within_week
+    :short_rest(_, _, _) => false
   })
 }
 
@@ -103,6 +115,10 @@ fn naming_problem(rule: Rule, rules: [Rule]) -> RuleProblem? {
 
 fn threshold_problem(threshold: Threshold) -> RuleProblem? {
   match threshold {
+    :short_rest(minimum, longest_break, _) => {
+      if min(minimum, longest_break) < 0s { return :negative_duration }
+      if longest_break >= minimum { :break_as_long_as_rest } else { none }
+    }
     :consecutive_day(day, _, _) if day < 1 => :day_below_one
     :daily(after)
       | :weekly(after)

@@ -50,3 +50,10 @@ test "a run has no day 0" {
   rule = Rule { ..daily(), threshold: :consecutive_day(0, 0s, :across_weeks) }
   expect problem_with([rule]) == `the rule "daily" starts before day 1 of a run`
 }
+
+test "a break has to be shorter than the minimum rest, and not negative" {
+  expect problem_with([Rule { ..daily(), threshold: :short_rest(1h, 1h, :whole_shift) }])
+    == `the rule "daily" could never apply, as its longest break is a full rest`
+  expect problem_with([Rule { ..daily(), threshold: :short_rest(1h, -1m, :whole_shift) }])
+    == `the rule "daily" has a negative duration`
+}

@@ -13,7 +13,11 @@ pub fn Stretch.length(self) -> Duration { @end - @start }
 // The activity has to be in order, with gaps between its intervals.
 pub fn cut(activity: [Interval], calendar: Calendar, policy: Policy) -> List<Stretch> {
   var meters = policy.rules.map(Meter.new), stretches = List<Stretch>()
-  for interval in activity {
+  for index, interval in activity {
+    if index > 0 {
+      for edit meter in meters { meter.record_gap(interval.start - activity[index - 1].end) }
+    }
+
     cut_interval(interval, calendar, policy.base_class, edit meters, edit stretches)
   }
 
@@ -51,6 +55,7 @@ fn next_stretch(meters: [Meter], at: Position, limit: Moment, base_class: Str) -
       :short_by(left) => if meter.rule.counts_time_of(stretch.rule) {
         stretch.end = min(stretch.end, at.now + left)
       }
+      :reached_for(left) => stretch.end = min(stretch.end, at.now + left)
       :reached | :out_of_reach => {}
     }
   }

@@ -1,0 +1,42 @@
+import hours { Calendar, Counting, RestPremium, Rule }
+import ./helpers { claimed, rule, shift }
+
+fn rest(applies: RestPremium, counts: Counting = :all) -> Rule {
+  rule("rest", :short_rest(minimum: 10h, longest_break: 1h, applies: applies), counts)
+}
+
+test "a short rest claims the whole shift, or just the time that should have been rest" {
+  activity = [shift(0, 15h, 23h), shift(1, 6h, 7h), shift(1, 8h, 14h), shift(2, 6h, 14h)]
+  expect claimed(activity, [rest(:whole_shift)]) == ["1 6:00-7:00 rest", "1 8:00-14:00 rest"]
+  expect claimed(activity, [rest(:until_rested)]) == ["1 6:00-7:00 rest", "1 8:00-9:00 rest"]
+}
+
+test "exactly the minimum rest is enough" {
+  rules = [rest(:until_rested)]
+  expect claimed([shift(0, 15h, 23h), shift(1, 9h, 17h)], rules) == []
+  expect claimed([shift(0, 15h, 23h), shift(1, 9h - 1m, 17h)], rules) == ["1 8:59-9:00 rest"]
+}
+
+test "exactly the longest break doesn't end a shift" {
+  rules = [rest(:whole_shift)]
+  expect claimed([shift(0, 8h, 12h), shift(0, 13h, 17h)], rules) == []
+  expect claimed([shift(0, 8h, 12h), shift(0, 13h + 1m, 17h)], rules) == ["0 13:01-17:00 rest"]
+}
+
+test "a call-out starts the rest again, and needs no calendar" {
+  activity = [shift(0, 9h, 17h), shift(1, 1h, 2h), shift(1, 9h, 17h)]
+  expect claimed(activity, [rest(:until_rested)], Calendar.new())
+    == ["1 1:00-2:00 rest", "1 9:00-12:00 rest"]
+}
+
+test "ignored overtime doesn't shorten the rest" {
+  (activity, daily) = ([shift(0, 12h, 23h), shift(1, 6h, 14h)], rule("daily", :daily(8h)))
+  expect claimed(activity, [daily, rest(:until_rested, :all)])
+    == ["0 20:00-23:00 daily", "1 6:00-9:00 rest"]
+  expect claimed(activity, [daily, rest(:until_rested, :unclaimed)]) == ["0 20:00-23:00 daily"]
+}
+
+test "ignored time in the middle of a shift isn't a short rest" {
+  rules = [rule("daily", :daily(8h)), rest(each(RestPremium.all), :unclaimed)]
+  expect claimed([shift(0, 13h, 28h)], rules) == ["0 21:00-24:00 daily"]
+}
