@@ -2,8 +2,11 @@
 
 pub module
 
+import time { Date, TimeOfDay }
+import zone { Zone }
 import ./src/calendar as calendars
 import ./src/intervals
+import ./src/local_calendar
 import ./src/policy as policies
 import ./src/report
 import ./src/stretches
@@ -14,6 +17,8 @@ pub type ActivityError = intervals.ActivityError
 pub type Calendar = calendars.Calendar
 pub type Period = calendars.Period
 pub type OutsideCalendar = calendars.OutsideCalendar
+pub type Weekday = local_calendar.Weekday
+pub type DatesError = local_calendar.DatesError
 
 pub type Policy = policies.Policy
 pub type Rule = policies.Rule
@@ -35,4 +40,16 @@ pub fn classify(activity: [Interval], calendar: Calendar, policy: Policy) -> Rep
   if policy.needs(:day) { calendars.check_coverage(calendar, :day, joined) }
   if policy.needs(:week) { calendars.check_coverage(calendar, :week, joined) }
   report.add_up(stretches.cut(joined, calendar, policy), policy.classes())
+}
+
+// Returns the days and weeks of a time zone, from the start of the week that has `first` in it to
+// the end of the one that has `last`. A day on which the clocks change is shorter or longer.
+pub fn calendar_in_zone(
+  time_zone: Zone,
+  first: Date,
+  last: Date,
+  week_starts_on: Weekday,
+  day_starts_at: TimeOfDay = TimeOfDay { hour: 0, minute: 0, second: 0, ms: 0 },
+) -> Calendar fails DatesError {
+  local_calendar.whole_weeks(time_zone, first, last, week_starts_on, day_starts_at)
 }

@@ -1,0 +1,54 @@
+import hours { Calendar, DatesError, Weekday }
+import time { Date, TimeOfDay }
+import tzdata
+import zone
+
+fn date(text: Str) -> Date { Date.parse(text) else panic("not a date") }
+
+fn week_of(zone_name: Str, day: Str, starts_at: Str = "00:00:00") -> Calendar {
+  time_zone = tzdata.load(zone_name) else panic("not a time zone")
+  day_starts_at = TimeOfDay.parse(starts_at) else panic("not a time of day")
+  hours.calendar_in_zone(time_zone, date(day), date(day), :friday, day_starts_at)
+}
+
+fn in_utc(first: Str, last: Str, week_starts_on: Weekday) -> Calendar {
+  hours.calendar_in_zone(zone.Zone.new_utc(), date(first), date(last), week_starts_on)
+}
+
+fn lengths(boundaries: [Moment]) -> List<Duration> {
+  List.filled_by(boundaries.size - 1, index => boundaries[index + 1] - boundaries[index])
+}
+
+test "the dates are widened to whole weeks" {
+  expect in_utc("2027-01-04", "2027-01-10", :monday).weeks.map(time.date)
+    == [date("2027-01-04"), date("2027-01-11")]
+  from_sunday = in_utc("2027-01-04", "2027-01-10", :sunday)
+  expect from_sunday.weeks.map(time.date)
+    == [date("2027-01-03"), date("2027-01-10"), date("2027-01-17")]
+  expect from_sunday.days[0] == from_sunday.weeks[0]
+    and lengths(from_sunday.days) == List.filled(14, 24h)
+}
+
+test "a day is shorter or longer when the clocks change" {
+  spring = week_of("America/Los_Angeles", "2027-03-14")
+  expect lengths(spring.days) == [24h, 24h, 23h, 24h, 24h, 24h, 24h]
+  expect lengths(spring.weeks) == [167h]
+  expect lengths(week_of("America/Los_Angeles", "2026-11-01").days[..4]) == [24h, 24h, 25h]
+}
+
+test "a day may start at a time that the clocks skip or repeat" {
+  expect lengths(week_of("America/Los_Angeles", "2027-03-14", "02:30:00").days[..4])
+    == [24h, 24h, 23h]
+  expect lengths(week_of("America/Los_Angeles", "2026-11-01", "01:30:00").days[..4])
+    == [24h, 24h, 25h]
+}
+
+test "the date that Samoa skipped isn't a day off" {
+  expect lengths(week_of("Pacific/Apia", "2011-12-30").days) == List.filled(6, 24h)
+}
+
+test "dates that make no calendar are refused" {
+  expect in_utc("2027-01-05", "2027-01-04", :monday) fails DatesError.backward
+  expect in_utc("0000-01-01", "0000-01-01", :monday) fails DatesError.out_of_range
+  expect in_utc("9999-12-31", "9999-12-31", :monday) fails DatesError.out_of_range
+}
