@@ -1,5 +1,5 @@
-import hours { Calendar, Interval, Policy, Rule }
-import ./helpers { shifts, three_weeks }
+import hours { Calendar, Interval, Policy, Rule, Stretch }
+import ./helpers { at, shift, shifts, three_weeks }
 
 fn overtime_policy() -> Policy {
   Policy.new([
@@ -27,4 +27,22 @@ test "the totals are exact from the first moment there is to the last" {
   report = hours.classify([Interval { start, end }], calendar, overtime_policy())
   expect report.totals.values().map(total => total.micros())
     == [8h.micros(), (1 << 60) - 12h.micros(), 4h.micros()]
+}
+
+test "a pay period that starts late in the week keeps that week's overtime" {
+  report = hours.classify(shifts(0, 7, 8h, 16h), three_weeks(), overtime_policy())
+  paid = report.during(Interval { start: at(6, 12h), end: at(7, 9h) })
+  expect paid.totals.values() == [1h, 0s, 4h]
+  expect paid.stretches == [
+    Stretch { start: at(6, 12h), end: at(6, 16h), class: "overtime", rule: "over 40" },
+    Stretch { start: at(7, 8h), end: at(7, 9h), class: "regular", rule: none },
+  ]
+}
+
+test "wherever a report is divided, the two parts add up to it" {
+  report = hours.classify(shifts(0, 1, 6h, 20h), three_weeks(), overtime_policy())
+  middle = each(0..=48) * 1h
+  (first, second) = (report.during(shift(0, 0h, middle)), report.during(shift(0, middle, 48h)))
+  for class, total in report.totals { expect first.totals[class] + second.totals[class] == total }
+  expect (first.stretches + second.stretches).all(stretch => stretch.length() > 0s)
 }
