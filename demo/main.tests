@@ -1,0 +1,36 @@
+import system { FakeLog, FakeStdout }
+
+test "the demo prints both weeks" {
+  var stdout = FakeStdout.new()
+  code = with Console = edit stdout, Log = FakeLog.new() { main() }
+  expect code == 0
+  expect stdout.out.utf8_lossy().trim_end() == """
+    Nurse
+      Mon 07:00-15:00   8:00  regular
+      Mon 15:00-19:00   4:00  overtime (over 8 a day)
+      Mon 19:00-20:30   1:30  double (over 12 a day)
+      Tue 15:00-23:00   8:00  regular
+      Wed 07:00-09:00   2:00  short rest (10 hours' rest)
+      Wed 09:00-11:00   2:00  regular
+      Wed 11:30-15:30   4:00  regular
+      Thu 22:00-07:00   9:00  regular
+      Sat 07:00-14:00   7:00  regular
+      Sat 14:00-15:00   1:00  overtime (over 40 a week)
+      Sun 07:00-15:00   8:00  overtime (day 7)
+      Sun 15:00-16:15   1:15  double (over 8 on day 7)
+      Total            38:00  regular
+      Total             2:45  double
+      Total            13:00  overtime
+      Total             2:00  short rest
+    Excavator
+      Mon 06:00-14:00   8:00  included
+      Mon 14:00-17:00   3:00  second shift (over 8 a day)
+      Tue 06:00-14:00   8:00  included
+      Wed 06:00-10:00   4:00  included
+      Wed 10:00-13:00   3:00  heavy use (20 hours with no idle day)
+      Fri 06:00-12:00   6:00  included
+      Total            26:00  included
+      Total             3:00  second shift
+      Total             3:00  heavy use
+    """
+}
