@@ -36,6 +36,21 @@ pub type Stretch = stretches.Stretch
 // touch. Every rule starts from nothing, as if there had been no activity before them.
 pub fn classify(activity: [Interval], calendar: Calendar, policy: Policy) -> Report
     fails ActivityError | OutsideCalendar {
+  // Active time gets a class, and idle time doesn't. A Report's stretches never overlap.
+  claim if succeeds {
+    every moment: Moment {
+      stretches.is_classified(result.stretches, moment) == intervals.is_active(activity, moment)
+    }
+  }
+
+  // The totals equal the time supplied.
+  claim if succeeds {
+    result.totals.values().sum(total => total.micros()) == intervals.total_micros(activity)
+  }
+
+  claim (fails ActivityError) == not intervals.is_well_formed(activity)
+  claim terminates
+
   joined = intervals.join_touching(activity)
   if policy.needs(:day) { calendars.check_coverage(calendar, :day, joined) }
   if policy.needs(:week) { calendars.check_coverage(calendar, :week, joined) }

@@ -30,6 +30,8 @@ internal fn Reading.is_reached(self) -> Bool { self is :reached | :reached_for(_
 internal fn Meter.new(rule: Rule) -> Meter { Meter { rule } }
 
 internal fn Meter.reading(self, at: Position) -> Reading {
+  claim if result is :reached_for(left) | :short_by(left) { left > 0s }
+
   match @rule.threshold {
     :daily(after) | :weekly(after) | :run_of_days(after, _) => @time_reading(after, at)
     :consecutive_day(day, after, run) => {

@@ -1,17 +1,39 @@
 // Stretches, with a total for each class.
 
 import ./intervals { Interval }
-import ./stretches { Stretch }
+import ./stretches { Stretch, are_in_order, classified_micros }
 
 // The stretches are in order of time. `totals` has every class of the policy, even one that got no
 // time, with the base class first and the others in order of rank.
 pub type Report { pub readonly stretches: List<Stretch>, pub readonly totals: Map<Text, Duration> }
+  // No moment has two classes.
+  claim are_in_order(@stretches)
+  claim totals_match(@totals, @stretches)
 
 pub Report is Equal
 
 pub fn add_up(take stretches: List<Stretch>, classes: [Text]) -> Report {
+  proved require are_in_order(stretches)
+  claim result.stretches == old stretches
+
   var totals = Map.of(classes, class => (class, 0s))
-  for stretch in stretches { totals[stretch.class] += stretch.length() }
+  for index, stretch in stretches {
+    invariant totals_match(totals, stretches[..index])
+
+    // The stretches don't overlap, so no total can outgrow a Duration.
+    invariant every _, total in totals {
+      0
+        <= total.micros()
+        <= if index == 0 {
+          0
+        } else {
+          stretches[index - 1].end.micros() - stretches[0].start.micros()
+        }
+    }
+
+    totals[stretch.class] += stretch.length()
+  }
+
   Report { stretches, totals }
 }
 
@@ -26,4 +48,12 @@ pub fn Report.during(self, period: Interval) -> Report {
   })
 
   add_up(inside, @totals.keys())
+}
+
+// Each class's total is the length of its stretches, and together they're the length of them all.
+spec fn totals_match(totals: Map<Text, Duration>, stretches: [Stretch]) -> Bool {
+  totals.values().sum(total => total.micros()) == classified_micros(stretches)
+    and every class, total in totals {
+      total.micros() == classified_micros(stretches.filter(stretch => stretch.class == class))
+    }
 }

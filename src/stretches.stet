@@ -1,7 +1,7 @@
 // Cuts activity into stretches, by jumping from each point where the rate could change to the next.
 
 import ./calendar { Calendar, Position }
-import ./intervals { Interval }
+import ./intervals { Interval, are_apart, is_active, total_micros }
 import ./meter { Meter }
 import ./policy { Policy }
 
@@ -10,10 +10,20 @@ pub data Stretch { start: Moment, end: Moment, class: Text, rule: Text? }
 
 pub fn Stretch.length(self) -> Duration { @end - @start }
 
-// The activity has to be in order, with gaps between its intervals.
 pub fn cut(activity: [Interval], calendar: Calendar, policy: Policy) -> List<Stretch> {
+  proved require are_apart(activity)
+  claim are_in_order(result) and classified_micros(result) == total_micros(activity)
+  claim every moment: Moment { is_classified(result, moment) == is_active(activity, moment) }
+
   var meters = policy.rules.map(Meter.new), stretches = List<Stretch>()
   for index, interval in activity {
+    invariant are_in_order(stretches)
+    invariant classified_micros(stretches) == total_micros(activity[..index])
+    invariant stretches.last()?.end == activity[..index].last()?.end
+    invariant every moment: Moment {
+      is_classified(stretches, moment) == is_active(activity[..index], moment)
+    }
+
     if index > 0 {
       for edit meter in meters { meter.record_gap(interval.start - activity[index - 1].end) }
     }
@@ -31,8 +41,20 @@ fn cut_interval(
   edit meters: List<Meter>,
   edit stretches: List<Stretch>,
 ) {
+  proved require interval.start < interval.end and can_add(stretches, interval.start)
+  claim is_extended(old stretches, stretches, interval.start, interval.end)
+
   var now = interval.start
   while now < interval.end {
+    invariant interval.start <= now <= interval.end
+    invariant if now == interval.start {
+      stretches == old stretches
+    } else {
+      is_extended(old stretches, stretches, interval.start, now)
+    }
+
+    decreases interval.end.micros() - now.micros()
+
     at = calendar.position(now)
     stretch = next_stretch(meters, at, calendar.next_boundary(now, interval.end), base_class)
     for edit meter in meters { meter.record(at, stretch.end, stretch.rule) }
@@ -43,6 +65,9 @@ fn cut_interval(
 
 // Returns the stretch that starts at `at`, and ends at `limit` or the first crossing before it.
 fn next_stretch(meters: [Meter], at: Position, limit: Moment, base_class: Str) -> Stretch {
+  proved require at.now < limit
+  claim result.start == at.now and at.now < result.end <= limit
+
   var stretch = Stretch { start: at.now, end: limit, class: base_class, rule: none }
   if meters.first_where(meter => meter.reading(at).is_reached()) is some(winner) {
     stretch.class = winner.rule.class
@@ -65,6 +90,9 @@ fn next_stretch(meters: [Meter], at: Position, limit: Moment, base_class: Str) -
 
 // A boundary or a crossing that doesn't change the rule leaves no cut.
 fn add_stretch(edit stretches: List<Stretch>, take stretch: Stretch) {
+  proved require stretch.start < stretch.end and can_add(stretches, stretch.start)
+  claim is_extended(old stretches, stretches, old stretch.start, old stretch.end)
+
   if edit stretches.last() is some(last)
       and last.end == stretch.start
       and last.rule == stretch.rule {
@@ -72,4 +100,34 @@ fn add_stretch(edit stretches: List<Stretch>, take stretch: Stretch) {
   } else {
     stretches.push(stretch)
   }
+}
+
+pub spec fn is_classified(stretches: [Stretch], moment: Moment) -> Bool {
+  any stretch in stretches { stretch.start <= moment < stretch.end }
+}
+
+pub spec fn classified_micros(stretches: [Stretch]) -> Int {
+  stretches.sum(stretch => stretch.end.micros() - stretch.start.micros())
+}
+
+// None is empty, and each ends before any later one starts.
+pub spec fn are_in_order(stretches: [Stretch]) -> Bool {
+  (every stretch in stretches { stretch.start < stretch.end })
+    and every later in 0..stretches.size {
+      every earlier in 0..later { stretches[earlier].end <= stretches[later].start }
+    }
+}
+
+spec fn can_add(stretches: [Stretch], start: Moment) -> Bool {
+  are_in_order(stretches) and every stretch in stretches { stretch.end <= start }
+}
+
+// `after` has the time of `before`, followed by the time from `start` to `end`.
+spec fn is_extended(before: [Stretch], after: [Stretch], start: Moment, end: Moment) -> Bool {
+  are_in_order(after)
+    and after.last()?.end == end
+    and classified_micros(after) == classified_micros(before) + end.micros() - start.micros()
+    and every moment: Moment {
+      is_classified(after, moment) == (is_classified(before, moment) or start <= moment < end)
+    }
 }
