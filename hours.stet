@@ -5,6 +5,7 @@ pub module
 import time { Date, TimeOfDay }
 import zone { Zone }
 import ./src/calendar as calendars
+import ./src/crossings
 import ./src/intervals
 import ./src/local_calendar
 import ./src/policy as policies
@@ -46,6 +47,16 @@ pub fn classify(activity: [Interval], calendar: Calendar, policy: Policy) -> Rep
   // The totals equal the time supplied.
   claim if succeeds {
     result.totals.values().sum(total => total.micros()) == intervals.total_micros(activity)
+  }
+
+  // A daily or weekly rule takes over exactly at its threshold, unless a higher rule has the time,
+  // and what it's told to ignore doesn't go toward that threshold.
+  claim if succeeds {
+    crossings.obey_daily_and_weekly_rules(result.stretches, calendar, policy.rules)
+  }
+
+  claim if succeeds {
+    every stretch in result.stretches { stretches.has_class_of_rule(stretch, policy) }
   }
 
   claim (fails ActivityError) == not intervals.is_well_formed(activity)

@@ -5,6 +5,7 @@ import ./intervals { Interval }
 pub type Period = day | week
 
 pub type Calendar { pub readonly days: List<Moment>, pub readonly weeks: List<Moment> }
+  claim @days.is_sorted() and @weeks.is_sorted()
 
 // Activity beyond the boundaries would otherwise pile up in one endless day or week.
 pub data OutsideCalendar { interval: Interval, period: Period }
@@ -51,7 +52,7 @@ fn Calendar.covers(self, period: Period, interval: Interval) -> Bool {
 }
 
 internal fn Calendar.position(self, now: Moment) -> Position {
-  claim result.now == now
+  claim result.now == now and @locates(result)
 
   Position { now, day: period_number(@days, now), week: period_number(@weeks, now) }
 }
@@ -59,6 +60,7 @@ internal fn Calendar.position(self, now: Moment) -> Position {
 // Returns the first boundary after `now`, or `limit` if that comes sooner.
 internal fn Calendar.next_boundary(self, now: Moment, limit: Moment) -> Moment {
   claim if now < limit { now < result <= limit }
+  claim @lasts_until(@position(now), result)
 
   day_end = @days.get(period_number(@days, now)) else limit
   week_end = @weeks.get(period_number(@weeks, now)) else limit
@@ -66,5 +68,24 @@ internal fn Calendar.next_boundary(self, now: Moment, limit: Moment) -> Moment {
 }
 
 fn period_number(boundaries: [Moment], now: Moment) -> Size {
+  proved require boundaries.is_sorted()
+  claim has_passed(boundaries, result, now)
+
   boundaries.partition_point(boundary => boundary <= now)
+}
+
+internal spec fn Calendar.locates(self, at: Position) -> Bool {
+  has_passed(@days, at.day, at.now) and has_passed(@weeks, at.week, at.now)
+}
+
+// Just the first `count` boundaries are at or before `now`.
+spec fn has_passed(boundaries: [Moment], count: Int, now: Moment) -> Bool {
+  count <= boundaries.size
+    and every index, boundary in boundaries { (boundary <= now) == (index < count) }
+}
+
+// Neither the position's day nor its week ends before `end`.
+internal spec fn Calendar.lasts_until(self, at: Position, end: Moment) -> Bool {
+  (at.day >= @days.size or end <= @days[at.day])
+    and (at.week >= @weeks.size or end <= @weeks[at.week])
 }

@@ -4,7 +4,7 @@
 // reading works out how much of what it remembers still applies.
 
 import ./calendar { Position }
-import ./policy { RestPremium, Rule, Run }
+import ./policy { RestPremium, Rule, Run, is_told_to_ignore }
 
 // The day and the week that the latest counted time was in, and when it ended.
 data LatestCounted { day: Size, week: Size, end: Moment }
@@ -21,6 +21,7 @@ internal type Meter {
   // Whether a gap in the activity has ended that shift since.
   has_shift_ended: Bool = false,
 }
+  claim @time >= 0s
 
 // A reading holds until the next boundary or gap in the activity, at most.
 internal type Reading = reached | reached_for(Duration) | short_by(Duration) | out_of_reach
@@ -43,10 +44,12 @@ internal fn Meter.reading(self, at: Position) -> Reading {
 }
 
 // Takes in a stretch of activity from `at` to `end`, which crosses no boundary.
-internal fn Meter.record(edit self, at: Position, end: Moment, claimant: Str?) {
+internal fn Meter.record(edit self, at: Position, end: Moment, claimant: Text?) {
+  proved require at.now <= end
+
   // Time that the rule is told to ignore leaves no trace.
-  claim if not @rule.counts_time_of(claimant) { self == old self }
-  claim @rule == old @rule
+  claim if is_told_to_ignore(@rule, claimant) { self == old self }
+  claim @has_recorded(old self, at, end, claimant)
 
   if not @rule.counts_time_of(claimant) { return }
   match @rule.threshold {
@@ -63,7 +66,7 @@ internal fn Meter.record(edit self, at: Position, end: Moment, claimant: Str?) {
 // Takes in a gap between two intervals. Ignored time isn't one, or it could turn unbroken activity
 // into two shifts with a short rest between them.
 internal fn Meter.record_gap(edit self, gap: Duration) {
-  claim @rule == old @rule
+  claim @rule == old @rule and (self == old self or @rule.threshold is :short_rest(_, _, _))
 
   if @rule.threshold is :short_rest(_, longest_break, _) and gap > longest_break {
     @has_shift_ended = true
@@ -75,7 +78,7 @@ fn Meter.time_reading(self, after: Duration, at: Position) -> Reading {
   if counted >= after { :reached } else { :short_by(after - counted) }
 }
 
-fn Meter.time_counted(self, at: Position) -> Duration {
+internal fn Meter.time_counted(self, at: Position) -> Duration {
   latest = @latest else return 0s
   still_applies = match @rule.threshold {
     :daily(_) => at.day == latest.day
@@ -110,4 +113,24 @@ fn Meter.start_of_short_rest(self, minimum: Duration, now: Moment) -> Moment? {
   latest = try @latest
   if now - latest.end >= minimum { return none }
   if @has_shift_ended { latest.end } else { @short_rest_began }
+}
+
+internal spec fn Meter.has_recorded(
+  self,
+  was: Meter,
+  at: Position,
+  end: Moment,
+  claimant: Text?,
+) -> Bool {
+  if is_told_to_ignore(was.rule, claimant) { return self == was }
+  @rule == was.rule and every later: Position {
+    if @rule.threshold is :daily(_) | :weekly(_) {
+      @time_counted(later)
+        == if is_same_period(@rule, at, later) { was.time_counted(at) + (end - at.now) } else { 0s }
+    }
+  }
+}
+
+internal spec fn is_same_period(rule: Rule, a: Position, b: Position) -> Bool {
+  if rule.threshold is :daily(_) { a.day == b.day } else { a.week == b.week }
 }

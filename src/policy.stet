@@ -35,17 +35,32 @@ pub type Counting = all | unclaimed | all_except(rules: List<Text>)
 pub data Rule { name: Text, class: Text, threshold: Threshold, counts: Counting }
 
 // Whether the rule counts time that went to the rule named `claimant`, or to none.
-pub fn Rule.counts_time_of(self, claimant: Str?) -> Bool {
+pub fn Rule.counts_time_of(self, claimant: Text?) -> Bool {
+  claim result == not is_told_to_ignore(self, claimant)
+
   other = claimant else return true
   if other == @name { return true }
   match @counts {
     :all => true
     :unclaimed => false
-    :all_except(ignored) => not ignored.any(name => name == other)
+    :all_except(ignored) => not ignored.has(other)
   }
 }
 
+pub spec fn is_told_to_ignore(rule: Rule, claimant: Text?) -> Bool {
+  claimant is some(other)
+    and other != rule.name
+    and (rule.counts is :unclaimed or (rule.counts is :all_except(names) and names.has(other)))
+}
+
 pub type Policy { pub readonly rules: List<Rule>, pub readonly base_class: Text }
+  claim have_different_names(@rules)
+
+pub spec fn have_different_names(rules: [Rule]) -> Bool {
+  every lower in 0..rules.size {
+    every higher in 0..lower { rules[higher].name != rules[lower].name }
+  }
+}
 
 pub data InvalidRule { name: Text, problem: RuleProblem }
 

@@ -1,6 +1,7 @@
 // Cuts activity into stretches, by jumping from each point where the rate could change to the next.
 
 import ./calendar { Calendar, Position }
+import ./crossings { adds_label, is_on_track, obey_daily_and_weekly_rules, stays_on_track, suits }
 import ./intervals { Interval, are_apart, is_active, total_micros }
 import ./meter { Meter }
 import ./policy { Policy }
@@ -14,10 +15,18 @@ pub fn cut(activity: [Interval], calendar: Calendar, policy: Policy) -> List<Str
   proved require are_apart(activity)
   claim are_in_order(result) and classified_micros(result) == total_micros(activity)
   claim every moment: Moment { is_classified(result, moment) == is_active(activity, moment) }
+  claim obey_daily_and_weekly_rules(result, calendar, policy.rules)
+  claim every stretch in result { has_class_of_rule(stretch, policy) }
 
   var meters = policy.rules.map(Meter.new), stretches = List<Stretch>()
   for index, interval in activity {
     invariant are_in_order(stretches)
+    invariant every stretch in stretches { has_class_of_rule(stretch, policy) }
+    invariant obey_daily_and_weekly_rules(stretches, calendar, policy.rules)
+    invariant if index < activity.size {
+      is_on_track(meters, stretches, calendar, policy.rules, activity[index].start)
+    }
+
     invariant classified_micros(stretches) == total_micros(activity[..index])
     invariant stretches.last()?.end == activity[..index].last()?.end
     invariant every moment: Moment {
@@ -28,7 +37,7 @@ pub fn cut(activity: [Interval], calendar: Calendar, policy: Policy) -> List<Str
       for edit meter in meters { meter.record_gap(interval.start - activity[index - 1].end) }
     }
 
-    cut_interval(interval, calendar, policy.base_class, edit meters, edit stretches)
+    cut_interval(interval, calendar, policy, edit meters, edit stretches)
   }
 
   stretches
@@ -37,12 +46,16 @@ pub fn cut(activity: [Interval], calendar: Calendar, policy: Policy) -> List<Str
 fn cut_interval(
   interval: Interval,
   calendar: Calendar,
-  base_class: Str,
+  policy: Policy,
   edit meters: List<Meter>,
   edit stretches: List<Stretch>,
 ) {
   proved require interval.start < interval.end and can_add(stretches, interval.start)
+  proved require is_on_track(meters, stretches, calendar, policy.rules, interval.start)
+  proved require every stretch in stretches { has_class_of_rule(stretch, policy) }
   claim is_extended(old stretches, stretches, interval.start, interval.end)
+  claim is_on_track(meters, stretches, calendar, policy.rules, interval.end)
+  claim every stretch in stretches { has_class_of_rule(stretch, policy) }
 
   var now = interval.start
   while now < interval.end {
@@ -53,22 +66,30 @@ fn cut_interval(
       is_extended(old stretches, stretches, interval.start, now)
     }
 
+    invariant is_on_track(meters, stretches, calendar, policy.rules, now)
+    invariant every stretch in stretches { has_class_of_rule(stretch, policy) }
     decreases interval.end.micros() - now.micros()
 
     at = calendar.position(now)
-    stretch = next_stretch(meters, at, calendar.next_boundary(now, interval.end), base_class)
+    stretch = next_stretch(meters, at, calendar.next_boundary(now, interval.end), policy)
+    spec were = meters
+    spec before = stretches
     for edit meter in meters { meter.record(at, stretch.end, stretch.rule) }
     now = stretch.end
     add_stretch(edit stretches, stretch)
+    proof stays_on_track(were, meters, policy.rules, before, stretches, stretch, calendar, at)
   }
 }
 
 // Returns the stretch that starts at `at`, and ends at `limit` or the first crossing before it.
-fn next_stretch(meters: [Meter], at: Position, limit: Moment, base_class: Str) -> Stretch {
-  proved require at.now < limit
+fn next_stretch(meters: [Meter], at: Position, limit: Moment, policy: Policy) -> Stretch {
+  proved require at.now < limit and meters.size == policy.rules.size
+  proved require every rank, meter in meters { meter.rule == policy.rules[rank] }
+  claim has_class_of_rule(result, policy)
+  claim every rank, meter in meters { suits(result, meter, policy.rules, rank, at) }
   claim result.start == at.now and at.now < result.end <= limit
 
-  var stretch = Stretch { start: at.now, end: limit, class: base_class, rule: none }
+  var stretch = Stretch { start: at.now, end: limit, class: policy.base_class, rule: none }
   if meters.first_where(meter => meter.reading(at).is_reached()) is some(winner) {
     stretch.class = winner.rule.class
     stretch.rule = winner.rule.name
@@ -89,9 +110,10 @@ fn next_stretch(meters: [Meter], at: Position, limit: Moment, base_class: Str) -
 }
 
 // A boundary or a crossing that doesn't change the rule leaves no cut.
-fn add_stretch(edit stretches: List<Stretch>, take stretch: Stretch) {
+fn add_stretch(edit stretches: List<Stretch>, stretch: Stretch) {
   proved require stretch.start < stretch.end and can_add(stretches, stretch.start)
-  claim is_extended(old stretches, stretches, old stretch.start, old stretch.end)
+  claim is_extended(old stretches, stretches, stretch.start, stretch.end)
+  claim adds_label(old stretches, stretches, stretch)
 
   if edit stretches.last() is some(last)
       and last.end == stretch.start
@@ -116,6 +138,11 @@ pub spec fn are_in_order(stretches: [Stretch]) -> Bool {
     and every later in 0..stretches.size {
       every earlier in 0..later { stretches[earlier].end <= stretches[later].start }
     }
+}
+
+pub spec fn has_class_of_rule(stretch: Stretch, policy: Policy) -> Bool {
+  name = stretch.rule else return stretch.class == policy.base_class
+  any rule in policy.rules { rule.name == name and rule.class == stretch.class }
 }
 
 spec fn can_add(stretches: [Stretch], start: Moment) -> Bool {
