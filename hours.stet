@@ -1,6 +1,9 @@
-// Classifies every minute of activity under ranked rules.
+// Classifies every minute of activity under ranked daily, weekly, consecutive-day and short-rest
+// rules. Make a Policy and a Calendar, and pass them to `classify` with the activity.
 
 pub module
+
+must only panic explicitly
 
 import time { Date, TimeOfDay }
 import zone { Zone }
@@ -58,6 +61,12 @@ pub fn classify(activity: [Interval], calendar: Calendar, policy: Policy) -> Rep
   claim if succeeds {
     every stretch in result.stretches { stretches.has_class_of_rule(stretch, policy) }
   }
+
+  // It refuses only activity that's backward, overlapping or outside the calendar.
+  claim succeeds
+    == (intervals.is_well_formed(activity) and every period: Period {
+      if policy.needs(period) { calendars.is_covered(calendar, period, activity) }
+    })
 
   claim (fails ActivityError) == not intervals.is_well_formed(activity)
   claim terminates

@@ -1,6 +1,6 @@
 // Where days and weeks begin and end.
 
-import ./intervals { Interval }
+import ./intervals { Interval, are_apart, is_active }
 
 pub type Period = day | week
 
@@ -23,6 +23,10 @@ internal data Position { now: Moment, day: Size, week: Size }
 // can have any length, and a week may start in the middle of a day. A list that no rule needs can
 // be left out.
 pub fn Calendar.new(days: [Moment] = [], weeks: [Moment] = []) -> Calendar {
+  claim every moment: Moment {
+    result.days.has(moment) == days.has(moment) and result.weeks.has(moment) == weeks.has(moment)
+  }
+
   Calendar { days: in_order(days), weeks: in_order(weeks) }
 }
 
@@ -35,6 +39,13 @@ fn in_order(boundaries: [Moment]) -> List<Moment> {
 
 pub fn check_coverage(calendar: Calendar, period: Period, activity: [Interval])
     fails OutsideCalendar {
+  proved require are_apart(activity)
+  claim succeeds == is_covered(calendar, period, activity)
+
+  prove every interval in activity {
+    is_active(activity, interval.start) and is_active(activity, interval.end - 1us)
+  }
+
   if activity.first_where(interval => not calendar.covers(period, interval)) is some(interval) {
     fail OutsideCalendar { interval, period }
   }
@@ -72,6 +83,15 @@ fn period_number(boundaries: [Moment], now: Moment) -> Size {
   claim has_passed(boundaries, result, now)
 
   boundaries.partition_point(boundary => boundary <= now)
+}
+
+pub spec fn is_covered(calendar: Calendar, period: Period, activity: [Interval]) -> Bool {
+  boundaries = if period == :day { calendar.days } else { calendar.weeks }
+  every moment: Moment {
+    if is_active(activity, moment) {
+      boundaries.size > 0 and boundaries[0] <= moment < boundaries[boundaries.size - 1]
+    }
+  }
 }
 
 internal spec fn Calendar.locates(self, at: Position) -> Bool {

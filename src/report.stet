@@ -8,16 +8,19 @@ import ./stretches { Stretch, are_in_order, classified_micros }
 pub type Report { pub readonly stretches: List<Stretch>, pub readonly totals: Map<Text, Duration> }
   // No moment has two classes.
   claim are_in_order(@stretches)
+  claim every stretch in @stretches { @totals.has(stretch.class) }
   claim totals_match(@totals, @stretches)
 
 pub Report is Equal
 
 pub fn add_up(take stretches: List<Stretch>, classes: [Text]) -> Report {
   proved require are_in_order(stretches)
+  proved require every stretch in stretches { classes.has(stretch.class) }
   claim result.stretches == old stretches
 
   var totals = Map.of(classes, class => (class, 0s))
   for index, stretch in stretches {
+    invariant every class in classes { totals.has(class) }
     invariant totals_match(totals, stretches[..index])
 
     // The stretches don't overlap, so no total can outgrow a Duration.
