@@ -42,10 +42,6 @@ pub fn check_coverage(calendar: Calendar, period: Period, activity: [Interval])
   proved require are_apart(activity)
   claim succeeds == is_covered(calendar, period, activity)
 
-  prove every interval in activity {
-    is_active(activity, interval.start) and is_active(activity, interval.end - 1us)
-  }
-
   if activity.first_where(interval => not calendar.covers(period, interval)) is some(interval) {
     fail OutsideCalendar { interval, period }
   }

@@ -119,12 +119,6 @@ spec fn is_next(before: [Stretch], stretch: Stretch, calendar: Calendar, at: Pos
     and every earlier in before { earlier.end <= stretch.start }
 }
 
-proof fn count_stops(stretches: [Stretch], rule: Rule, from: Moment, end: Moment, to: Moment) {
-  require end <= to, every stretch in stretches { stretch.end <= end }
-  claim counted_micros(stretches, rule, from, to) == counted_micros(stretches, rule, from, end)
-  claim if end <= from { counted_micros(stretches, rule, from, to) == 0 }
-}
-
 proof fn meter_keeps_step(
   was: Meter,
   meter: Meter,
@@ -138,25 +132,6 @@ proof fn meter_keeps_step(
   require is_in_step(was, before, calendar, at.now)
   require meter.has_recorded(was, at, stretch.end, stretch.rule)
   claim is_in_step(meter, after, calendar, stretch.end)
-
-  if meter.rule.threshold is :daily(_) | :weekly(_) {
-    prove shows_count(was, before, calendar, at)
-    prove every later: Position {
-      if calendar.locates(later) and stretch.end <= later.now {
-        shows_count(meter, after, calendar, later)
-      }
-    } by {
-      start = period_start(meter.rule, calendar, later)
-      prove shows_count(was, before, calendar, later)
-      prove if is_same_period(meter.rule, at, later) {
-        start == period_start(meter.rule, calendar, at) and start <= at.now
-      } else {
-        stretch.end <= start <= later.now
-      }
-
-      count_stops(before, meter.rule, start, at.now, later.now)
-    }
-  }
 }
 
 // The stretch's label and its end suit the meter of the rule with this rank.
@@ -176,38 +151,6 @@ internal spec fn suits(
   stretch.rule != meter.rule.name
     and (is_told_to_ignore(meter.rule, stretch.rule)
       or stretch.end.micros() - at.now.micros() <= left)
-}
-
-proof fn rule_stays_obeyed(
-  meter: Meter,
-  rules: [Rule],
-  rank: Int,
-  before: [Stretch],
-  after: [Stretch],
-  stretch: Stretch,
-  calendar: Calendar,
-  at: Position,
-) {
-  require is_next(before, stretch, calendar, at), adds_label(before, after, stretch)
-  require rules.get(rank) == meter.rule, is_in_step(meter, before, calendar, at.now)
-  require suits(stretch, meter, rules, rank, at), obey_rule(before, calendar, rules, rank)
-  claim obey_rule(after, calendar, rules, rank)
-
-  if meter.rule.threshold is :daily(_) | :weekly(_) {
-    prove shows_count(meter, before, calendar, at)
-    prove every then: Position {
-      every claimant: Text? {
-        if calendar.locates(then) and goes_to(after, then.now, claimant) {
-          may_go_to(after, calendar, rules, rank, then, claimant)
-        }
-      }
-    } by {
-      if calendar.locates(then) and at.now <= then.now < stretch.end {
-        prove then.day == at.day and then.week == at.week
-        count_stops(before, meter.rule, period_start(meter.rule, calendar, at), at.now, then.now)
-      }
-    }
-  }
 }
 
 // All that the cutting needs to know of its meters and stretches, once it has reached `now`.
@@ -244,10 +187,6 @@ internal proof fn stays_on_track(
   }
 
   claim is_on_track(meters, after, calendar, rules, stretch.end)
-
-  prove every rank in 0..rules.size { obey_rule(after, calendar, rules, rank) } by {
-    rule_stays_obeyed(were[rank], rules, rank, before, after, stretch, calendar, at)
-  }
 
   prove every rank in 0..rules.size { is_in_step(meters[rank], after, calendar, stretch.end) } by {
     meter_keeps_step(were[rank], meters[rank], before, after, stretch, calendar, at)

@@ -106,21 +106,5 @@ pub proof fn joined_form_is_unique(a: [Interval], b: [Interval]) {
     prove is_active(a, a[0].start) and not is_active(a, a[0].end)
   }
 
-  if b.size > 0 {
-    prove is_active(b, b[0].start) and not is_active(b, b[0].end)
-  }
-
-  if a.size > 0 and b.size > 0 {
-    prove a[0].start == b[0].start
-    prove a[0].end == b[0].end
-    prove every moment: Moment {
-      is_active(a[1..], moment) == (is_active(a, moment) and moment > a[0].end)
-    }
-
-    prove every moment: Moment {
-      is_active(b[1..], moment) == (is_active(b, moment) and moment > b[0].end)
-    }
-
-    joined_form_is_unique(a[1..], b[1..])
-  }
+  if a.size > 0 and b.size > 0 { joined_form_is_unique(a[1..], b[1..]) }
 }

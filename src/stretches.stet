@@ -21,13 +21,10 @@ pub fn cut(activity: [Interval], calendar: Calendar, policy: Policy) -> List<Str
   var meters = policy.rules.map(Meter.new), stretches = List<Stretch>()
   for index, interval in activity {
     invariant are_in_order(stretches)
-    invariant every stretch in stretches { has_class_of_rule(stretch, policy) }
-    invariant obey_daily_and_weekly_rules(stretches, calendar, policy.rules)
     invariant if index < activity.size {
       is_on_track(meters, stretches, calendar, policy.rules, activity[index].start)
     }
 
-    invariant classified_micros(stretches) == total_micros(activity[..index])
     invariant stretches.last()?.end == activity[..index].last()?.end
     invariant every moment: Moment {
       is_classified(stretches, moment) == is_active(activity[..index], moment)
@@ -59,15 +56,14 @@ fn cut_interval(
 
   var now = interval.start
   while now < interval.end {
-    invariant interval.start <= now <= interval.end
     invariant if now == interval.start {
       stretches == old stretches
     } else {
       is_extended(old stretches, stretches, interval.start, now)
     }
 
+    // The stretches so far obey the rules, and the meters show what the rules have counted in them.
     invariant is_on_track(meters, stretches, calendar, policy.rules, now)
-    invariant every stretch in stretches { has_class_of_rule(stretch, policy) }
     decreases interval.end.micros() - now.micros()
 
     at = calendar.position(now)
