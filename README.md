@@ -1,3 +1,89 @@
 # hours
 
-A Stet package that classifies every minute of activity under daily, weekly, consecutive-day and short-rest rules.
+A Stet package that classifies every minute of a person's or a rented machine's activity under daily, weekly, consecutive-day and short-rest rules. You supply intervals, period boundaries and ranked rules. It cuts the intervals at the exact crossing points, and returns labeled stretches, the rule behind each, and a total for each class.
+
+Add it to your program with `stet add PATH/TO/THIS/FOLDER local/hours`.
+
+```stet
+import local/hours { Interval, Policy, Rule }
+import time { Date }
+import tzdata
+
+fn main() {
+  policy = Policy.new([
+    Rule { name: "over 8 a day", class: "overtime", threshold: :daily(8h), counts: :all },
+    // Daily overtime doesn't go toward the 40 hours as well.
+    Rule { name: "over 40 a week", class: "overtime", threshold: :weekly(40h), counts: :unclaimed },
+  ])
+
+  chicago = tzdata.load("America/Chicago") else panic("tzdata has this zone")
+  monday = Date { year: 2027, month: 1, day: 4 }
+  calendar = hours.calendar_in_zone(chicago, monday, monday, week_starts_on: :monday)
+
+  // Monday to Saturday, from 8:00 to 17:00.
+  shifts = calendar.days[..6].map(day => Interval { start: day + 8h, end: day + 17h })
+
+  report = hours.classify(shifts, calendar, policy)
+  for stretch in report.stretches.last_items(3) {
+    start = chicago.format("%a %H:%M", stretch.start)
+    Console.print("{start}, {stretch.length() / 1m} min: {stretch.rule else "no rule"}")
+  }
+
+  for class, total in report.totals { Console.print("{class}: {total / 1m} min") }
+}
+```
+```
+Fri 16:00, 60 min: over 8 a day
+Sat 08:00, 480 min: over 40 a week
+Sat 16:00, 60 min: over 8 a day
+regular: 2400 min
+overtime: 840 min
+```
+
+[demo/main.stet](demo/main.stet) uses every kind of rule, for a nurse and for a rented excavator. Build it with `stet build demo/main.stet -o tmp/demo`.
+
+## Rules
+Each minute goes to the first rule in the list whose threshold has been reached, so put "over 12" above "over 8". If there's none, it has the policy's `base_class`, which is "regular" by default.
+
+| `threshold` | The rule can claim time |
+|-|-|
+| `:daily(8h)` | after 8 hours in a day |
+| `:weekly(40h)` | after 40 hours in a week |
+| `:consecutive_day(day: 7, after: 0h, run: :within_week)` | on the 7th day in a row and any later one, after that much time in the day |
+| `:run_of_days(after: 60h, run: :across_weeks)` | after 60 hours without a day off |
+| `:short_rest(minimum: 10h, longest_break: 1h, applies: :until_rested)` | after a gap of more than 1 hour and less than 10, until the 10 hours are up, or with `:whole_shift` until that shift ends |
+
+Each rule says which minutes go toward its threshold. Unclaimed minutes and its own always do.
+
+| `counts` | Minutes that other rules claimed |
+|-|-|
+| `:all` | count too |
+| `:unclaimed` | are ignored, whether those rules rank higher or lower |
+| `:all_except(["over 8 a day"])` | are ignored if the rule has one of these names |
+
+## Calls
+| Call | What it does | It fails with |
+|-|-|-|
+| `Policy.new(rules, base_class)` | Checks the rules | `InvalidRule` |
+| `Calendar.new(days, weeks)` | Takes your own boundaries: eight for seven days. Leave out a list that no rule needs | |
+| `calendar_in_zone(time_zone, first, last, week_starts_on, day_starts_at)` | Makes the whole weeks around those dates, following the clock changes | `DatesError` |
+| `classify(activity, calendar, policy)` | Returns a `Report` for one person or machine | `ActivityError`, `OutsideCalendar` |
+| `report.during(period)` | Keeps just one day or pay period | |
+
+Rules know only the activity that you pass. For a pay period, also pass the earlier part of its first week, the run that it starts in and the shift before it, and then use `during`.
+
+## What's proved
+For every input to `classify`:
+- Every active moment is in exactly one stretch, and no idle moment is in any. A stretch has the class of the rule that it names, or else the base class.
+- Each class's total is the length of its stretches, and the totals add up to the time supplied.
+- Splitting intervals into touching pieces, or reordering them, gives the same report.
+- A daily or weekly rule gets no time until it has counted enough in that day or week. From exactly then, the time goes to it or to a rule above it. Time that it's told to ignore is no part of that count.
+- For a rule of any kind, recording time that it's told to ignore leaves its progress just as it was.
+- The call ends. It refuses activity exactly when an interval is backward, two overlap, or some of it lies outside the days or weeks that the rules need.
+
+## What's only tested
+- Where consecutive-day, run-of-days and short-rest rules start and stop claiming time. Besides examples, 1,000 random policies are compared with a model that decides each minute separately. They also check that a rule would still have claimed its minutes if those that it ignores had never been worked.
+- Which of days and weeks a policy needs, which rules are refused, `calendar_in_zone`, and which time `during` keeps.
+- That two stretches which touch never have the same rule.
+
+`during` checks at run time that its period isn't backward, and panics if it is.

@@ -1,4 +1,4 @@
-import hours { Calendar, OutsideCalendar, Policy, Stretch }
+import hours { Calendar, Interval, OutsideCalendar, Policy, Stretch }
 import ./helpers { at, claimed, rule, shift, shifts, three_weeks }
 
 test "an interval is cut at the exact crossing point" {
@@ -73,4 +73,16 @@ test "activity has to lie within the boundaries that the rules need" {
   expect claimed([shift(0, 1h, 2h)], [weekly], one_day) fails OutsideCalendar { period: :week, .. }
   expect claimed([shift(0, 1h, 2h)], [daily], one_day) == []
   expect claimed([], [daily, weekly], Calendar.new()) == []
+}
+
+fn refusal(activity: [Interval]) -> Text? {
+  _ = claimed(activity, [rule("daily", :daily(8h))]) catch e { return "{e}" }
+  none
+}
+
+test "a refusal names the activity at fault" {
+  (early, late, backward) = (shift(0, -1h, 2h), shift(0, 1h, 3h), shift(0, 5h, 4h))
+  expect refusal([backward]) == "the interval {at(0, 5h)} to {at(0, 4h)} ends before it starts"
+  expect refusal([late, early]) == "the intervals {early} and {late} overlap"
+  expect refusal([early]) == "the calendar's days don't cover the activity from {early}"
 }
