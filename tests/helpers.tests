@@ -34,6 +34,13 @@ pub fn claimed(
   })
 }
 
+// The time that a policy's only rule claims, to the microsecond.
+pub fn claimed_exactly(activity: [Interval], threshold: Threshold) -> List<Interval> {
+  hours.classify(activity, three_weeks(), Policy.new([rule("only", threshold)])).stretches
+    .filter(stretch => stretch.rule == "only")
+    .map(stretch => Interval { start: stretch.start, end: stretch.end })
+}
+
 fn clock(time: Duration) -> Text {
   require time == time.round_down(1m)
 

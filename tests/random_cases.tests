@@ -1,44 +1,47 @@
-// Random policies on small, crowded timelines, whose days last a few minutes.
+// Random policies on small, crowded timelines, whose days last a few ticks.
 
 import hours { Calendar, Counting, Interval, Policy, Report, Rule, Threshold }
 import random
-import ./model { Minute }
+import ./model { Tick }
 
 const case_count = 1000
 
-fn random_minutes(edit rng: random.Rng) -> List<Minute> {
+// How long a tick is. With a microsecond, no cut can be rounded or a little off and still agree.
+const units = [1m, 1us]
+
+fn random_ticks(edit rng: random.Rng) -> List<Tick> {
   (day_length, week_length, spell_length) = (2 + rng.below(10), 5 + rng.below(40), 2 + rng.below(8))
-  var minute = Minute { is_active: rng.below(2) == 0, day: 0, week: 0 }, minutes = List<Minute>()
+  var tick = Tick { is_active: rng.below(2) == 0, day: 0, week: 0 }, ticks = List<Tick>()
   for _ in 0..60 {
-    minutes.push(minute)
-    if rng.below(if minute.is_active { spell_length } else { 3 }) == 0 {
-      minute.is_active = not minute.is_active
+    ticks.push(tick)
+    if rng.below(if tick.is_active { spell_length } else { 3 }) == 0 {
+      tick.is_active = not tick.is_active
     }
 
-    if rng.below(day_length) == 0 { minute.day += 1 }
-    if rng.below(week_length) == 0 { minute.week += 1 }
+    if rng.below(day_length) == 0 { tick.day += 1 }
+    if rng.below(week_length) == 0 { tick.week += 1 }
   }
 
-  minutes
+  ticks
 }
 
-fn random_threshold(edit rng: random.Rng) -> Threshold {
+fn random_threshold(unit: Duration, edit rng: random.Rng) -> Threshold {
   run = hours.Run.all[rng.below(2)]
-  longest_break = rng.below(3) * 1m
+  longest_break = rng.below(3) * unit
   match rng.below(5) {
-    0 => :daily(rng.below(7) * 1m)
-    1 => :weekly(rng.below(20) * 1m)
-    2 => :run_of_days(rng.below(20) * 1m, run)
-    3 => :consecutive_day(1 + rng.below(4), rng.below(3) * 1m, run)
+    0 => :daily(rng.below(7) * unit)
+    1 => :weekly(rng.below(20) * unit)
+    2 => :run_of_days(rng.below(20) * unit, run)
+    3 => :consecutive_day(1 + rng.below(4), rng.below(3) * unit, run)
     else => :short_rest(
-      longest_break + 1m + rng.below(8) * 1m,
+      longest_break + unit + rng.below(8) * unit,
       longest_break,
       hours.RestPremium.all[rng.below(2)],
     )
   }
 }
 
-fn random_rules(edit rng: random.Rng) -> List<Rule> {
+fn random_rules(unit: Duration, edit rng: random.Rng) -> List<Rule> {
   names = List.filled_by(1 + rng.below(5), rank => "rule {rank}")
   names.map(name => {
     counts: Counting = match rng.below(3) {
@@ -48,30 +51,30 @@ fn random_rules(edit rng: random.Rng) -> List<Rule> {
     }
 
     class = ["regular", "overtime", "double"][rng.below(3)]
-    Rule { name, class, threshold: random_threshold(edit rng), counts }
+    Rule { name, class, threshold: random_threshold(unit, edit rng), counts }
   })
 }
 
-fn start_of(minute: Int) -> Moment { Moment.epoch() + minute * 1m }
+fn start_of(tick: Int, unit: Duration) -> Moment { Moment.epoch() + tick * unit }
 
-fn boundaries(minutes: [Minute], period_of: fn(Minute) -> Int) -> List<Moment> {
-  var found: List<Moment> = [start_of(0)]
-  for period in minutes.chunks_by(period_of) {
-    found.push(found[found.size - 1] + period.size * 1m)
+fn boundaries(ticks: [Tick], unit: Duration, period_of: fn(Tick) -> Int) -> List<Moment> {
+  var found: List<Moment> = [start_of(0, unit)]
+  for period in ticks.chunks_by(period_of) {
+    found.push(found[found.size - 1] + period.size * unit)
   }
 
   found
 }
 
 // The active time, split at random points and shuffled.
-fn random_pieces(minutes: [Minute], edit rng: random.Rng) -> List<Interval> {
+fn random_pieces(ticks: [Tick], unit: Duration, edit rng: random.Rng) -> List<Interval> {
   var pieces = List<Interval>()
-  for index, minute in minutes {
-    if not minute.is_active { continue }
-    if edit pieces.last() is some(last) and last.end == start_of(index) and rng.below(4) > 0 {
-      last.end += 1m
+  for index, tick in ticks {
+    if not tick.is_active { continue }
+    if edit pieces.last() is some(last) and last.end == start_of(index, unit) and rng.below(4) > 0 {
+      last.end += unit
     } else {
-      pieces.push(Interval { start: start_of(index), end: start_of(index + 1) })
+      pieces.push(Interval { start: start_of(index, unit), end: start_of(index + 1, unit) })
     }
   }
 
@@ -79,16 +82,18 @@ fn random_pieces(minutes: [Minute], edit rng: random.Rng) -> List<Interval> {
   pieces
 }
 
-fn classify(minutes: [Minute], rules: [Rule], edit rng: random.Rng) -> Report {
-  days = boundaries(minutes, minute => minute.day)
-  weeks = boundaries(minutes, minute => minute.week)
-  hours.classify(random_pieces(minutes, edit rng), Calendar.new(days, weeks), Policy.new(rules))
+fn classify(ticks: [Tick], rules: [Rule], unit: Duration, edit rng: random.Rng) -> Report {
+  days = boundaries(ticks, unit, tick => tick.day)
+  weeks = boundaries(ticks, unit, tick => tick.week)
+  hours.classify(random_pieces(ticks, unit, edit rng), Calendar.new(days, weeks), Policy.new(rules))
 }
 
-// The rule of each stretch that has this minute in it.
-fn claimants(report: Report, minute: Int) -> List<Text?> {
+// The rule of each stretch that has this tick in it.
+fn claimants(report: Report, tick: Int, unit: Duration) -> List<Text?> {
   report.stretches
-    .filter(stretch => stretch.start < start_of(minute + 1) and start_of(minute) < stretch.end)
+    .filter(
+      stretch => stretch.start < start_of(tick + 1, unit) and start_of(tick, unit) < stretch.end
+    )
     .map(stretch => stretch.rule)
 }
 
@@ -96,49 +101,51 @@ fn class_of(claimant: Str?, rules: [Rule]) -> Text {
   rules.first_where(rule => claimant == rule.name)?.class else "regular"
 }
 
-test "every minute and every total agrees with the model" {
+test "every tick and every total agrees with the model" {
+  unit = each(units)
   var rng = random.new(each(0..case_count))
-  (minutes, rules) = (random_minutes(edit rng), random_rules(edit rng))
-  report = classify(minutes, rules, edit rng)
-  expected = model.classify_slowly(minutes, rules)
-  for index, minute in expected {
-    expect claimants(report, index)
-      == List.filled(if minute.is_active { 1 } else { 0 }, minute.claimant)
+  (ticks, rules) = (random_ticks(edit rng), random_rules(unit, edit rng))
+  report = classify(ticks, rules, unit, edit rng)
+  expected = model.classify_slowly(ticks, rules, unit)
+  for index, tick in expected {
+    expect claimants(report, index, unit)
+      == List.filled(if tick.is_active { 1 } else { 0 }, tick.claimant)
   }
 
   expect report.stretches.all(stretch => stretch.class == class_of(stretch.rule, rules))
   for class, total in report.totals {
     expect total
-      == expected.count(minute => minute.is_active and class_of(minute.claimant, rules) == class)
-        * 1m
+      == expected.count(tick => tick.is_active and class_of(tick.claimant, rules) == class) * unit
   }
 }
 
 test "it makes no difference how the activity is split or ordered" {
+  unit = each(units)
   var rng = random.new(each(0..case_count))
-  (minutes, rules) = (random_minutes(edit rng), random_rules(edit rng))
-  report = classify(minutes, rules, edit rng)
-  expect report == classify(minutes, rules, edit rng)
+  (ticks, rules) = (random_ticks(edit rng), random_rules(unit, edit rng))
+  report = classify(ticks, rules, unit, edit rng)
+  expect report == classify(ticks, rules, unit, edit rng)
   for index in 1..report.stretches.size {
     (earlier, later) = (report.stretches[index - 1], report.stretches[index])
     expect earlier.end < later.start or earlier.rule != later.rule
   }
 }
 
-test "a rule would still claim its minutes if the ones that it ignores had never been worked" {
+test "a rule would still claim its ticks if the ones that it ignores had never been worked" {
+  unit = each(units)
   var rng = random.new(each(0..case_count))
-  (minutes, rules) = (random_minutes(edit rng), random_rules(edit rng))
-  report = classify(minutes, rules, edit rng)
-  var labeled = copy minutes
-  for index, edit minute in labeled {
-    if minute.is_active { minute.claimant = claimants(report, index)[0] }
+  (ticks, rules) = (random_ticks(edit rng), random_rules(unit, edit rng))
+  report = classify(ticks, rules, unit, edit rng)
+  var labeled = copy ticks
+  for index, edit tick in labeled {
+    if tick.is_active { tick.claimant = claimants(report, index, unit)[0] }
   }
 
   for rule in rules {
-    counted = labeled.map(minute => Minute { ..minute, is_active: model.counts(rule, minute) })
-    alone = classify(counted, [Rule { ..rule, counts: :all }], edit rng)
-    for index, minute in labeled {
-      if minute.claimant == rule.name { expect claimants(alone, index) == [minute.claimant] }
+    counted = labeled.map(tick => Tick { ..tick, is_active: model.counts(rule, tick) })
+    alone = classify(counted, [Rule { ..rule, counts: :all }], unit, edit rng)
+    for index, tick in labeled {
+      if tick.claimant == rule.name { expect claimants(alone, index, unit) == [tick.claimant] }
     }
   }
 }

@@ -1,5 +1,5 @@
 import hours { Calendar, OutsideCalendar }
-import ./helpers { at, claimed, rule, shift, shifts }
+import ./helpers { at, claimed, claimed_exactly, rule, shift, shifts }
 
 test "the seventh day has one rate for eight hours, and then another" {
   rules = [
@@ -29,6 +29,23 @@ test "time adds up over a run of days, until a day off" {
   rules = [rule("run", :run_of_days(20h, :across_weeks))]
   expect claimed(shifts(5, 8, 8h, 16h) + shifts(10, 11, 8h, 16h), rules)
     == ["7 12:00-16:00 run", "8 8:00-16:00 run"]
+}
+
+test "a run's thresholds are crossed to the microsecond" {
+  activity = [shift(0, 8h, 16h + 3us), shift(1, 8h + 5us, 16h)]
+  expect claimed_exactly(activity, :run_of_days(10h + 7us, :across_weeks))
+    == [shift(1, 10h + 9us, 16h)]
+  expect claimed_exactly(activity, :consecutive_day(2, 1h + 7us, :across_weeks))
+    == [shift(1, 9h + 12us, 16h)]
+}
+
+test "one microsecond at either end of a day keeps a run going" {
+  threshold: hours.Threshold =
+    each(:consecutive_day(3, 0s, :across_weeks), :run_of_days(1h + 1us, :across_weeks))
+  (first, last) = (shift(0, 9h, 10h), shift(2, 9h, 10h))
+  middle = each(shift(1, 0s, 1us), shift(1, 24h - 1us, 24h))
+  expect claimed_exactly([first, middle, last], threshold) == [last]
+  expect claimed_exactly([first, last], threshold) == []
 }
 
 test "a day of nothing but ignored time ends a run" {

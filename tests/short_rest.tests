@@ -1,5 +1,5 @@
 import hours { Calendar, Counting, RestPremium, Rule }
-import ./helpers { claimed, rule, shift }
+import ./helpers { claimed, claimed_exactly, rule, shift }
 
 fn rest(applies: RestPremium, counts: Counting = :all) -> Rule {
   rule("rest", :short_rest(minimum: 10h, longest_break: 1h, applies: applies), counts)
@@ -21,6 +21,17 @@ test "exactly the longest break doesn't end a shift" {
   rules = [rest(:whole_shift)]
   expect claimed([shift(0, 8h, 12h), shift(0, 13h, 17h)], rules) == []
   expect claimed([shift(0, 8h, 12h), shift(0, 13h + 1m, 17h)], rules) == ["0 13:01-17:00 rest"]
+}
+
+test "a rest and a break are measured to the microsecond" {
+  threshold: hours.Threshold = :short_rest(10h + 3us, 1h + 5us, :until_rested)
+  first = shift(0, 0h, 2h + 7us)
+  expect claimed_exactly([first, shift(0, 3h + 12us, 20h)], threshold) == []
+  expect claimed_exactly([first, shift(0, 3h + 13us, 20h)], threshold)
+    == [shift(0, 3h + 13us, 12h + 10us)]
+  expect claimed_exactly([first, shift(0, 12h + 9us, 20h)], threshold)
+    == [shift(0, 12h + 9us, 12h + 10us)]
+  expect claimed_exactly([first, shift(0, 12h + 10us, 20h)], threshold) == []
 }
 
 test "a call-out starts the rest again, and needs no calendar" {
