@@ -17,10 +17,12 @@ pub fn add_up(take stretches: List<Stretch>, classes: [Text]) -> Report {
   proved require are_in_order(stretches)
   proved require every stretch in stretches { classes.has(stretch.class) }
   claim result.stretches == old stretches
+  claim if classes.all_distinct(class => class) { result.totals.keys() == classes }
 
   var totals = Map.of(classes, class => (class, 0s))
   for index, stretch in stretches {
     invariant every class in classes { totals.has(class) }
+    invariant if classes.all_distinct(class => class) { totals.keys() == classes }
     invariant totals_match(totals, stretches[..index])
 
     // The stretches don't overlap, so no total can outgrow a Duration.
@@ -45,18 +47,70 @@ pub fn add_up(take stretches: List<Stretch>, classes: [Text]) -> Report {
 pub fn Report.during(self, period: Interval) -> Report {
   require period.start <= period.end
 
-  inside = @stretches.filter_map(stretch => {
-    (start, end) = (max(stretch.start, period.start), min(stretch.end, period.end))
-    if start < end { Stretch { ..stretch, start, end } } else { none }
-  })
+  // It has all of the period's time and no other, with the same classes and rules.
+  claim every moment: Moment {
+    every class: Text {
+      every rule: Text? {
+        has_label(result.stretches, moment, class, rule)
+          == (period.start <= moment < period.end and has_label(@stretches, moment, class, rule))
+      }
+    }
+  }
+
+  // It has the same classes in the same order, each with its time in the period.
+  claim result.totals.keys() == @totals.keys()
+  claim every class, total in result.totals {
+    total.micros() == micros_within(@stretches, class, period)
+  }
+
+  claim terminates
+
+  inside = @stretches.filter_map(stretch => part_within(stretch, period))
+  prove every class: Text {
+    micros_of_class(inside, class) == micros_within(@stretches, class, period)
+  } by {
+    parts_add_up(@stretches, class, period)
+  }
 
   add_up(inside, @totals.keys())
+}
+
+fn part_within(stretch: Stretch, period: Interval) -> Stretch? {
+  (start, end) = (max(stretch.start, period.start), min(stretch.end, period.end))
+  if start < end { Stretch { ..stretch, start, end } } else { none }
+}
+
+proof fn parts_add_up(stretches: [Stretch], class: Text, period: Interval) {
+  claim micros_of_class(stretches.filter_map(stretch => part_within(stretch, period)), class)
+    == micros_within(stretches, class, period)
+
+  if stretches.size > 0 { parts_add_up(stretches[..stretches.size - 1], class, period) }
+}
+
+spec fn has_label(stretches: [Stretch], moment: Moment, class: Text, rule: Text?) -> Bool {
+  any stretch in stretches {
+    stretch.start <= moment < stretch.end and stretch.class == class and stretch.rule == rule
+  }
+}
+
+spec fn micros_within(stretches: [Stretch], class: Text, period: Interval) -> Int {
+  stretches.sum(stretch => if stretch.class == class { shared_micros(stretch, period) } else { 0 })
+}
+
+spec fn shared_micros(stretch: Stretch, period: Interval) -> Int {
+  max(0, min(stretch.end, period.end).micros() - max(stretch.start, period.start).micros())
 }
 
 // Each class's total is the length of its stretches, and together they're the length of them all.
 spec fn totals_match(totals: Map<Text, Duration>, stretches: [Stretch]) -> Bool {
   totals.values().sum(total => total.micros()) == classified_micros(stretches)
-    and every class, total in totals {
-      total.micros() == classified_micros(stretches.filter(stretch => stretch.class == class))
-    }
+    and every class, total in totals { total.micros() == micros_of_class(stretches, class) }
+}
+
+spec fn micros_of_class(stretches: [Stretch], class: Text) -> Int {
+  stretches.sum(stretch => if stretch.class == class {
+    stretch.end.micros() - stretch.start.micros()
+  } else {
+    0
+  })
 }

@@ -101,22 +101,44 @@ fn class_of(claimant: Str?, rules: [Rule]) -> Text {
   rules.first_where(rule => claimant == rule.name)?.class else "regular"
 }
 
-test "every tick and every total agrees with the model" {
-  unit = each(units)
-  var rng = random.new(each(0..case_count))
-  (ticks, rules) = (random_ticks(edit rng), random_rules(unit, edit rng))
-  report = classify(ticks, rules, unit, edit rng)
-  expected = model.classify_slowly(ticks, rules, unit)
+fn expect_agreement(report: Report, expected: [Tick], rules: [Rule], unit: Duration) {
   for index, tick in expected {
     expect claimants(report, index, unit)
       == List.filled(if tick.is_active { 1 } else { 0 }, tick.claimant)
   }
 
   expect report.stretches.all(stretch => stretch.class == class_of(stretch.rule, rules))
+  expect report.totals.keys() == Set.of(["regular"] + rules.map(rule => rule.class)).keys()
   for class, total in report.totals {
     expect total
       == expected.count(tick => tick.is_active and class_of(tick.claimant, rules) == class) * unit
   }
+}
+
+test "every tick and every total agrees with the model" {
+  unit = each(units)
+  var rng = random.new(each(0..case_count))
+  (ticks, rules) = (random_ticks(edit rng), random_rules(unit, edit rng))
+  report = classify(ticks, rules, unit, edit rng)
+  expect_agreement(report, model.classify_slowly(ticks, rules, unit), rules, unit)
+}
+
+test "a period keeps just its own ticks, as the model classified them" {
+  unit = each(units)
+  var rng = random.new(each(0..case_count))
+  (ticks, rules) = (random_ticks(edit rng), random_rules(unit, edit rng))
+  report = classify(ticks, rules, unit, edit rng)
+
+  // The period may be empty, or reach past either end of the activity.
+  first = rng.below(ticks.size + 10) - 5
+  end = first + rng.below(ticks.size + 10 - first)
+  var expected = model.classify_slowly(ticks, rules, unit)
+  for index, edit tick in expected {
+    if not first <= index < end { tick.is_active = false }
+  }
+
+  period = Interval { start: start_of(first, unit), end: start_of(end, unit) }
+  expect_agreement(report.during(period), expected, rules, unit)
 }
 
 test "it makes no difference how the activity is split or ordered" {
