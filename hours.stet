@@ -65,7 +65,9 @@ pub fn classify(activity: [Interval], calendar: Calendar, policy: Policy) -> Rep
   // It refuses only activity that's backward, overlapping or outside the calendar.
   claim succeeds
     == (intervals.is_well_formed(activity) and every period: Period {
-      if policy.needs(period) { calendars.is_covered(calendar, period, activity) }
+      if policies.is_needed(policy.rules, period) {
+        calendars.is_covered(calendar, period, activity)
+      }
     })
 
   claim (fails ActivityError) == not intervals.is_well_formed(activity)

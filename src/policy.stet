@@ -111,12 +111,26 @@ pub fn Policy.classes(self) -> List<Text> {
 
 // Whether some rule needs the calendar to have boundaries for this period.
 pub fn Policy.needs(self, period: Period) -> Bool {
+  claim result == is_needed(@rules, period)
+
   @rules.any(rule => match rule.threshold {
     :daily(_) => period == :day
     :weekly(_) => period == :week
     :run_of_days(_, run) | :consecutive_day(_, _, run) => period == :day or run == :within_week
     :short_rest(_, _, _) => false
   })
+}
+
+pub spec fn is_needed(rules: [Rule], period: Period) -> Bool {
+  any rule in rules { depends_on(rule.threshold, period) }
+}
+
+pub spec fn depends_on(threshold: Threshold, period: Period) -> Bool {
+  match period {
+    :day => threshold is :daily(_) | :run_of_days(_, _) | :consecutive_day(_, _, _)
+    :week =>
+      threshold is :weekly(_) | :run_of_days(_, :within_week) | :consecutive_day(_, _, :within_week)
+  }
 }
 
 fn naming_problem(rule: Rule, rules: [Rule]) -> RuleProblem? {
