@@ -27,6 +27,9 @@ pub fn Calendar.new(days: [Moment] = [], weeks: [Moment] = []) -> Calendar {
     result.days.has(moment) == days.has(moment) and result.weeks.has(moment) == weeks.has(moment)
   }
 
+  claim every day in 1..result.days.size { result.days[day - 1] < result.days[day] }
+  claim every week in 1..result.weeks.size { result.weeks[week - 1] < result.weeks[week] }
+
   Calendar { days: in_order(days), weeks: in_order(weeks) }
 }
 

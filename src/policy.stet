@@ -55,10 +55,26 @@ pub spec fn is_told_to_ignore(rule: Rule, claimant: Text?) -> Bool {
 
 pub type Policy { pub readonly rules: List<Rule>, pub readonly base_class: Text }
   claim have_different_names(@rules)
+  claim every rule in @rules { is_in_range(rule.threshold) }
 
 pub spec fn have_different_names(rules: [Rule]) -> Bool {
   every lower in 0..rules.size {
     every higher in 0..lower { rules[higher].name != rules[lower].name }
+  }
+}
+
+pub spec fn is_in_range(threshold: Threshold) -> Bool {
+  match threshold {
+    :daily(after) | :weekly(after) | :run_of_days(after, _) => after >= 0s
+    :consecutive_day(day, after, _) => day >= 1 and after >= 0s
+    :short_rest(minimum, longest_break, _) => 0s <= longest_break < minimum
+  }
+}
+
+spec fn ignores_only_others(rule: Rule, rules: [Rule]) -> Bool {
+  :all_except(names) = rule.counts else return true
+  every name in names {
+    name != rule.name and any other in rules { other.name == name }
   }
 }
 
@@ -90,6 +106,10 @@ pub InvalidRule is Shown {
 // has `base_class` if there's none.
 pub fn Policy.new(rules: [Rule], base_class: Str = "regular") -> Policy fails InvalidRule {
   claim if succeeds { result.rules == rules and result.base_class == base_class }
+  claim succeeds
+    == (have_different_names(rules) and every rule in rules {
+      is_in_range(rule.threshold) and ignores_only_others(rule, rules)
+    })
 
   for rule in rules {
     if (naming_problem(rule, rules) else threshold_problem(rule.threshold)) is some(problem) {
