@@ -55,7 +55,7 @@ pub fn classify(activity: [Interval], calendar: Calendar, policy: Policy) -> Rep
   // A daily or weekly rule takes over exactly at its threshold, unless a higher rule has the time,
   // and what it's told to ignore doesn't go toward that threshold.
   claim if succeeds {
-    crossings.obey_daily_and_weekly_rules(result.stretches, calendar, policy.rules)
+    crossings.obey_rules(result.stretches, calendar, policy.rules)
   }
 
   claim if succeeds {

@@ -108,3 +108,8 @@ internal spec fn Calendar.lasts_until(self, at: Position, end: Moment) -> Bool {
   (at.day >= @days.size or end <= @days[at.day])
     and (at.week >= @weeks.size or end <= @weeks[at.week])
 }
+
+// There's some time from `at` to `end`, and no boundary falls inside it.
+internal spec fn Calendar.is_step(self, at: Position, end: Moment) -> Bool {
+  @locates(at) and at.now < end and @lasts_until(at, end)
+}

@@ -1,137 +1,99 @@
-// What it means for stretches to obey a daily or a weekly rule, and why each step of the cutting
-// keeps that true. None of this is compiled.
+// What it means for stretches to obey ranked rules, and why each step of the cutting keeps that
+// true. None of this is compiled.
 
 import ./calendar { Calendar, Position }
-import ./meter { Meter, is_same_period }
-import ./policy { Rule, have_different_names, is_told_to_ignore }
-import ./stretches { Stretch }
+import ./meter { Meter, gap_keeps_step, new_meter_is_in_step, reading_holds, record_keeps_step }
+import ./policy { Policy, Rule, is_told_to_ignore }
+import ./stretches { Stretch, are_in_order }
+import ./timeline { Timeline, goes_to }
 
-pub spec fn obey_daily_and_weekly_rules(
-  stretches: [Stretch],
-  calendar: Calendar,
-  rules: [Rule],
-) -> Bool {
-  every rank in 0..rules.size { obey_rule(stretches, calendar, rules, rank) }
-}
-
-spec fn obey_rule(stretches: [Stretch], calendar: Calendar, rules: [Rule], rank: Int) -> Bool {
-  every at: Position {
-    every claimant: Text? {
-      if calendar.locates(at) and goes_to(stretches, at.now, claimant) {
-        may_go_to(stretches, calendar, rules, rank, at, claimant)
+pub spec fn obey_rules(stretches: [Stretch], calendar: Calendar, rules: [Rule]) -> Bool {
+  every rank, rule in rules {
+    every at: Position {
+      if calendar.locates(at) {
+        is_obeyed(Timeline { stretches, calendar, rule }, rules, rank, at)
       }
     }
   }
 }
 
-// Once a rule has counted enough in this day or week, the time goes to it or to a rule above it.
-// Until then, it gets none.
-spec fn may_go_to(
-  stretches: [Stretch],
-  calendar: Calendar,
-  rules: [Rule],
-  rank: Int,
-  at: Position,
-  claimant: Text?,
-) -> Bool {
-  rule = rules.get(rank) else return true
-  :daily(after) | :weekly(after) = rule.threshold else return true
-  if counted_micros(stretches, rule, period_start(rule, calendar, at), at.now) >= after.micros() {
-    any higher in 0..=rank { claimant == rules[higher].name }
-  } else {
-    claimant != rule.name
-  }
-}
-
-spec fn goes_to(stretches: [Stretch], moment: Moment, claimant: Text?) -> Bool {
-  any stretch in stretches {
-    stretch.start <= moment < stretch.end and stretch.rule == claimant
-  }
-}
-
-// The active time between two moments, without what the rule is told to ignore.
-spec fn counted_micros(stretches: [Stretch], rule: Rule, from: Moment, to: Moment) -> Int {
-  stretches.sum(stretch => counted_part(stretch, rule, from, to))
-}
-
-spec fn counted_part(stretch: Stretch, rule: Rule, from: Moment, to: Moment) -> Int {
-  if is_told_to_ignore(rule, stretch.rule) { return 0 }
-  max(0, min(stretch.end, to).micros() - max(stretch.start, from).micros())
-}
-
-const first_moment: Moment = Moment.checked_from_micros(-(1 << 59)) else panic("it's in range")
-
-spec fn period_start(rule: Rule, calendar: Calendar, at: Position) -> Moment {
-  start = if rule.threshold is :daily(_) {
-    calendar.days.get(at.day - 1)
-  } else {
-    calendar.weeks.get(at.week - 1)
-  }
-
-  start else first_moment
-}
-
-// From `now` on, the meter shows what its rule has counted in these stretches.
-spec fn is_in_step(meter: Meter, stretches: [Stretch], calendar: Calendar, now: Moment) -> Bool {
-  every at: Position {
-    if meter.rule.threshold is :daily(_) | :weekly(_) and calendar.locates(at) and now <= at.now {
-      shows_count(meter, stretches, calendar, at)
+// While a rule's threshold is reached, the time goes to it or to a rule above it. Otherwise it gets
+// none.
+internal spec fn is_obeyed(timeline: Timeline, rules: [Rule], rank: Int, at: Position) -> Bool {
+  if timeline.rule.threshold is not :daily(_) | :weekly(_) { return true }
+  every claimant: Text? {
+    if goes_to(timeline.stretches, at.now.micros(), claimant) {
+      if timeline.has_reached(at) {
+        ranks_at_least(claimant, rules, rank)
+      } else {
+        claimant != timeline.rule.name
+      }
     }
   }
 }
 
-spec fn shows_count(meter: Meter, stretches: [Stretch], calendar: Calendar, at: Position) -> Bool {
-  start = period_start(meter.rule, calendar, at)
-  shown = meter.time_counted(at).micros()
-  shown == counted_micros(stretches, meter.rule, start, at.now)
-    and 0 <= shown <= at.now.micros() - start.micros()
+spec fn ranks_at_least(claimant: Text?, rules: [Rule], rank: Int) -> Bool {
+  any higher, rule in rules { higher <= rank and claimant == rule.name }
+}
+
+// All that the cutting needs to know of its meters and stretches, once it has reached `now`. It's
+// said of every way that the stretches could go on, so that adding one disturbs nothing earlier.
+internal spec fn is_on_track(
+  meters: [Meter],
+  stretches: [Stretch],
+  calendar: Calendar,
+  policy: Policy,
+  now: Moment,
+) -> Bool {
+  opaque
+  meters.size == policy.rules.size and every finished: List<Stretch> {
+    every rank, rule in policy.rules {
+      if agree_before(finished, stretches, now) {
+        is_followed(
+          meters[rank],
+          Timeline { stretches: finished, calendar, rule },
+          policy.rules,
+          rank,
+          now,
+        )
+      }
+    }
+  }
+}
+
+spec fn agree_before(a: [Stretch], b: [Stretch], now: Moment) -> Bool {
+  every time: Int {
+    every claimant: Text? {
+      if time < now.micros() { goes_to(a, time, claimant) == goes_to(b, time, claimant) }
+    }
+  }
+}
+
+// Up to `now`, one rule has been obeyed, and its meter has kept up.
+spec fn is_followed(
+  meter: Meter,
+  timeline: Timeline,
+  rules: [Rule],
+  rank: Int,
+  now: Moment,
+) -> Bool {
+  meter.is_in_step(timeline, now) and every at: Position {
+    if timeline.calendar.locates(at) and at.now < now { is_obeyed(timeline, rules, rank, at) }
+  }
 }
 
 // `after` labels time as `before` and `stretch` do, whether or not it joins them.
 internal spec fn adds_label(before: [Stretch], after: [Stretch], stretch: Stretch) -> Bool {
-  (every moment: Moment {
+  every time: Int {
     every claimant: Text? {
-      if goes_to(after, moment, claimant) {
-        if moment < stretch.start {
-          goes_to(before, moment, claimant)
+      goes_to(after, time, claimant)
+        == if time < stretch.start.micros() {
+          goes_to(before, time, claimant)
         } else {
-          moment < stretch.end and claimant == stretch.rule
+          time < stretch.end.micros() and claimant == stretch.rule
         }
-      }
     }
-  })
-    and every rule: Rule {
-      every from: Moment {
-        every to: Moment {
-          counted_micros(after, rule, from, to)
-            == counted_micros(before, rule, from, to) + counted_part(stretch, rule, from, to)
-        }
-      }
-    }
-}
-
-// No boundary falls inside the stretch that starts at `at`, and it follows all of `before`.
-spec fn is_next(before: [Stretch], stretch: Stretch, calendar: Calendar, at: Position) -> Bool {
-  calendar.locates(at)
-    and at.now == stretch.start
-    and stretch.start < stretch.end
-    and calendar.lasts_until(at, stretch.end)
-    and every earlier in before { earlier.end <= stretch.start }
-}
-
-proof fn meter_keeps_step(
-  was: Meter,
-  meter: Meter,
-  before: [Stretch],
-  after: [Stretch],
-  stretch: Stretch,
-  calendar: Calendar,
-  at: Position,
-) {
-  require is_next(before, stretch, calendar, at), adds_label(before, after, stretch)
-  require is_in_step(was, before, calendar, at.now)
-  require meter.has_recorded(was, at, stretch.end, stretch.rule)
-  claim is_in_step(meter, after, calendar, stretch.end)
+  }
 }
 
 // The stretch's label and its end suit the meter of the rule with this rank.
@@ -142,53 +104,175 @@ internal spec fn suits(
   rank: Int,
   at: Position,
 ) -> Bool {
-  :daily(after) | :weekly(after) = meter.rule.threshold else return true
-  left = after.micros() - meter.time_counted(at).micros()
-  if left <= 0 {
-    return any higher in 0..min(rank + 1, rules.size) { stretch.rule == rules[higher].name }
+  length = stretch.end - at.now
+  match meter.reading(at) {
+    :reached => ranks_at_least(stretch.rule, rules, rank)
+    :reached_for(left) => ranks_at_least(stretch.rule, rules, rank) and length <= left
+    :short_by(left) => stretch.rule != meter.rule.name
+      and (is_told_to_ignore(meter.rule, stretch.rule) or length <= left)
+    :out_of_reach => stretch.rule != meter.rule.name
   }
-
-  stretch.rule != meter.rule.name
-    and (is_told_to_ignore(meter.rule, stretch.rule)
-      or stretch.end.micros() - at.now.micros() <= left)
 }
 
-// All that the cutting needs to know of its meters and stretches, once it has reached `now`.
-internal spec fn is_on_track(
+internal proof fn starts_on_track(
   meters: [Meter],
-  stretches: [Stretch],
   calendar: Calendar,
-  rules: [Rule],
+  policy: Policy,
   now: Moment,
-) -> Bool {
-  meters.size == rules.size
-    and have_different_names(rules)
-    and obey_daily_and_weekly_rules(stretches, calendar, rules)
-    and every rank, meter in meters {
-      meter.rule == rules[rank] and is_in_step(meter, stretches, calendar, now)
+) {
+  require meters.size == policy.rules.size
+  require every rank, rule in policy.rules { meters[rank] == Meter.new(rule) }
+  claim is_on_track(meters, [], calendar, policy, now)
+
+  prove every finished: List<Stretch> {
+    every rank, rule in policy.rules {
+      if agree_before(finished, [], now) {
+        is_followed(
+          meters[rank],
+          Timeline { stretches: finished, calendar, rule },
+          policy.rules,
+          rank,
+          now,
+        )
+      }
     }
+  } by {
+    new_meter_is_in_step(Timeline { stretches: finished, calendar, rule }, now)
+  }
 }
 
 internal proof fn stays_on_track(
   were: [Meter],
   meters: [Meter],
-  rules: [Rule],
   before: [Stretch],
   after: [Stretch],
   stretch: Stretch,
   calendar: Calendar,
+  policy: Policy,
   at: Position,
 ) {
-  require is_next(before, stretch, calendar, at), adds_label(before, after, stretch)
-  require is_on_track(were, before, calendar, rules, at.now), meters.size == were.size
-  require every rank, was in were { suits(stretch, was, rules, rank, at) }
+  require calendar.is_step(at, stretch.end),
+    at.now == stretch.start,
+    adds_label(before, after, stretch)
+  require is_on_track(were, before, calendar, policy, at.now), meters.size == were.size
+  require every rank, was in were { suits(stretch, was, policy.rules, rank, at) }
   require every rank, was in were {
     meters[rank].has_recorded(was, at, stretch.end, stretch.rule)
   }
 
-  claim is_on_track(meters, after, calendar, rules, stretch.end)
+  claim is_on_track(meters, after, calendar, policy, stretch.end)
 
-  prove every rank in 0..rules.size { is_in_step(meters[rank], after, calendar, stretch.end) } by {
-    meter_keeps_step(were[rank], meters[rank], before, after, stretch, calendar, at)
+  prove every finished: List<Stretch> {
+    every rank, rule in policy.rules {
+      if agree_before(finished, after, stretch.end) {
+        is_followed(
+          meters[rank],
+          Timeline { stretches: finished, calendar, rule },
+          policy.rules,
+          rank,
+          stretch.end,
+        )
+      }
+    }
+  } by {
+    prove agree_before(finished, before, at.now)
+    step_is_followed(
+      were[rank],
+      meters[rank],
+      Timeline { stretches: finished, calendar, rule },
+      policy.rules,
+      rank,
+      stretch,
+      at,
+    )
   }
+}
+
+proof fn step_is_followed(
+  was: Meter,
+  meter: Meter,
+  timeline: Timeline,
+  rules: [Rule],
+  rank: Int,
+  stretch: Stretch,
+  at: Position,
+) {
+  require is_followed(was, timeline, rules, rank, at.now),
+    timeline.calendar.is_step(at, stretch.end)
+  require every time in at.now.micros()..stretch.end.micros() {
+    every claimant: Text? {
+      goes_to(timeline.stretches, time, claimant) == (claimant == stretch.rule)
+    }
+  }
+
+  require suits(stretch, was, rules, rank, at),
+    meter.has_recorded(was, at, stretch.end, stretch.rule)
+  claim is_followed(meter, timeline, rules, rank, stretch.end)
+
+  prove was.rule == timeline.rule
+  prove every time in at.now.micros()..stretch.end.micros() {
+    goes_to(timeline.stretches, time, stretch.rule)
+  }
+
+  record_keeps_step(was, meter, timeline, at, stretch.end, stretch.rule)
+  prove every inside: Position {
+    if timeline.calendar.locates(inside) and at.now <= inside.now < stretch.end {
+      is_obeyed(timeline, rules, rank, inside)
+    }
+  } by {
+    reading_holds(was, timeline, at, stretch.end, stretch.rule, inside)
+  }
+}
+
+internal proof fn gap_stays_on_track(
+  were: [Meter],
+  meters: [Meter],
+  stretches: [Stretch],
+  calendar: Calendar,
+  policy: Policy,
+  start: Moment,
+  end: Moment,
+) {
+  require start < end, are_in_order(stretches), stretches.last()?.end == start
+  require is_on_track(were, stretches, calendar, policy, start), meters.size == were.size
+  require every rank, was in were { meters[rank].has_recorded_gap(was, end - start) }
+  claim is_on_track(meters, stretches, calendar, policy, end)
+
+  prove goes_to(stretches, start.micros() - 1, stretches[stretches.size - 1].rule)
+  prove every finished: List<Stretch> {
+    every rank, rule in policy.rules {
+      if agree_before(finished, stretches, end) {
+        is_followed(
+          meters[rank],
+          Timeline { stretches: finished, calendar, rule },
+          policy.rules,
+          rank,
+          end,
+        )
+      }
+    }
+  } by {
+    prove agree_before(finished, stretches, start)
+    gap_keeps_step(
+      were[rank],
+      meters[rank],
+      Timeline { stretches: finished, calendar, rule },
+      start,
+      end,
+    )
+  }
+}
+
+internal proof fn ends_in_obedience(
+  meters: [Meter],
+  stretches: List<Stretch>,
+  calendar: Calendar,
+  policy: Policy,
+  end: Moment,
+) {
+  require is_on_track(meters, stretches, calendar, policy, end)
+  require every stretch in stretches { stretch.end <= end }
+  claim obey_rules(stretches, calendar, policy.rules)
+
+  prove agree_before(stretches, stretches, end)
 }

@@ -3,8 +3,14 @@
 // A meter remembers only the time that its rule has counted. Nothing resets it at a boundary: a
 // reading works out how much of what it remembers still applies.
 
+part proofs/meter
+
 import ./calendar { Position }
 import ./policy { RestPremium, Rule, Run, is_told_to_ignore }
+import ./timeline {
+  Timeline, carries_over, no_progress_at_first, progress_after_step, progress_within_step,
+  start_of_time,
+}
 
 // The day and the week that the latest counted time was in, and when it ended.
 data LatestCounted { day: Size, week: Size, end: Moment }
@@ -66,7 +72,7 @@ internal fn Meter.record(edit self, at: Position, end: Moment, claimant: Text?) 
 // Takes in a gap between two intervals. Ignored time isn't one, or it could turn unbroken activity
 // into two shifts with a short rest between them.
 internal fn Meter.record_gap(edit self, gap: Duration) {
-  claim @rule == old @rule and (self == old self or @rule.threshold is :short_rest(_, _, _))
+  claim @has_recorded_gap(old self, gap)
 
   if @rule.threshold is :short_rest(_, longest_break, _) and gap > longest_break {
     @has_shift_ended = true
@@ -78,7 +84,7 @@ fn Meter.time_reading(self, after: Duration, at: Position) -> Reading {
   if counted >= after { :reached } else { :short_by(after - counted) }
 }
 
-internal fn Meter.time_counted(self, at: Position) -> Duration {
+fn Meter.time_counted(self, at: Position) -> Duration {
   latest = @latest else return 0s
   still_applies = match @rule.threshold {
     :daily(_) => at.day == latest.day
@@ -126,11 +132,17 @@ internal spec fn Meter.has_recorded(
   @rule == was.rule and every later: Position {
     if @rule.threshold is :daily(_) | :weekly(_) {
       @time_counted(later)
-        == if is_same_period(@rule, at, later) { was.time_counted(at) + (end - at.now) } else { 0s }
+        == if carries_over(@rule.threshold, at, later) {
+          was.time_counted(at) + (end - at.now)
+        } else {
+          0s
+        }
     }
   }
 }
 
-internal spec fn is_same_period(rule: Rule, a: Position, b: Position) -> Bool {
-  if rule.threshold is :daily(_) { a.day == b.day } else { a.week == b.week }
+// A gap can end a shift, and changes nothing else.
+internal spec fn Meter.has_recorded_gap(self, was: Meter, gap: Duration) -> Bool {
+  ends_shift = was.rule.threshold is :short_rest(_, longest_break, _) and gap > longest_break
+  self == Meter { ..was, has_shift_ended: was.has_shift_ended or ends_shift }
 }

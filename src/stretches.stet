@@ -1,7 +1,10 @@
 // Cuts activity into stretches, by jumping from each point where the rate could change to the next.
 
 import ./calendar { Calendar, Position }
-import ./crossings { adds_label, is_on_track, obey_daily_and_weekly_rules, stays_on_track, suits }
+import ./crossings {
+  adds_label, is_on_track, obey_rules, starts_on_track, gap_stays_on_track, ends_in_obedience,
+  stays_on_track, suits,
+}
 import ./intervals { Interval, are_apart, is_active, total_micros }
 import ./meter { Meter }
 import ./policy { Policy }
@@ -15,14 +18,17 @@ pub fn cut(activity: [Interval], calendar: Calendar, policy: Policy) -> List<Str
   proved require are_apart(activity)
   claim are_in_order(result) and classified_micros(result) == total_micros(activity)
   claim every moment: Moment { is_classified(result, moment) == is_active(activity, moment) }
-  claim obey_daily_and_weekly_rules(result, calendar, policy.rules)
+  claim obey_rules(result, calendar, policy.rules)
   claim every stretch in result { has_class_of_rule(stretch, policy) }
 
   var meters = policy.rules.map(Meter.new), stretches = List<Stretch>()
   for index, interval in activity {
     invariant are_in_order(stretches)
-    invariant if index < activity.size {
-      is_on_track(meters, stretches, calendar, policy.rules, activity[index].start)
+    invariant are_for(meters, policy)
+    invariant if index == 0 {
+      every rank, rule in policy.rules { meters[rank] == Meter.new(rule) }
+    } else {
+      is_on_track(meters, stretches, calendar, policy, activity[index - 1].end)
     }
 
     invariant stretches.last()?.end == activity[..index].last()?.end
@@ -31,10 +37,21 @@ pub fn cut(activity: [Interval], calendar: Calendar, policy: Policy) -> List<Str
     }
 
     if index > 0 {
-      for edit meter in meters { meter.record_gap(interval.start - activity[index - 1].end) }
+      stopped = activity[index - 1].end
+      spec were = meters
+      for edit meter in meters { meter.record_gap(interval.start - stopped) }
+      proof gap_stays_on_track(were, meters, stretches, calendar, policy, stopped, interval.start)
+    } else {
+      proof starts_on_track(meters, calendar, policy, interval.start)
     }
 
     cut_interval(interval, calendar, policy, edit meters, edit stretches)
+  }
+
+  proof {
+    if activity.last() is some(last) {
+      ends_in_obedience(meters, stretches, calendar, policy, last.end)
+    }
   }
 
   stretches
@@ -48,10 +65,11 @@ fn cut_interval(
   edit stretches: List<Stretch>,
 ) {
   proved require interval.start < interval.end and can_add(stretches, interval.start)
-  proved require is_on_track(meters, stretches, calendar, policy.rules, interval.start)
+  proved require are_for(meters, policy)
+  proved require is_on_track(meters, stretches, calendar, policy, interval.start)
   proved require every stretch in stretches { has_class_of_rule(stretch, policy) }
   claim is_extended(old stretches, stretches, interval.start, interval.end)
-  claim is_on_track(meters, stretches, calendar, policy.rules, interval.end)
+  claim are_for(meters, policy) and is_on_track(meters, stretches, calendar, policy, interval.end)
   claim every stretch in stretches { has_class_of_rule(stretch, policy) }
 
   var now = interval.start
@@ -63,7 +81,7 @@ fn cut_interval(
     }
 
     // The stretches so far obey the rules, and the meters show what the rules have counted in them.
-    invariant is_on_track(meters, stretches, calendar, policy.rules, now)
+    invariant are_for(meters, policy) and is_on_track(meters, stretches, calendar, policy, now)
     decreases interval.end.micros() - now.micros()
 
     at = calendar.position(now)
@@ -73,14 +91,13 @@ fn cut_interval(
     for edit meter in meters { meter.record(at, stretch.end, stretch.rule) }
     now = stretch.end
     add_stretch(edit stretches, stretch)
-    proof stays_on_track(were, meters, policy.rules, before, stretches, stretch, calendar, at)
+    proof stays_on_track(were, meters, before, stretches, stretch, calendar, policy, at)
   }
 }
 
 // Returns the stretch that starts at `at`, and ends at `limit` or the first crossing before it.
 fn next_stretch(meters: [Meter], at: Position, limit: Moment, policy: Policy) -> Stretch {
-  proved require at.now < limit and meters.size == policy.rules.size
-  proved require every rank, meter in meters { meter.rule == policy.rules[rank] }
+  proved require at.now < limit and are_for(meters, policy)
   claim has_class_of_rule(result, policy)
   claim every rank, meter in meters { suits(result, meter, policy.rules, rank, at) }
   claim result.start == at.now and at.now < result.end <= limit
@@ -139,6 +156,11 @@ pub spec fn are_in_order(stretches: [Stretch]) -> Bool {
 pub spec fn has_class_of_rule(stretch: Stretch, policy: Policy) -> Bool {
   name = stretch.rule else return stretch.class == policy.base_class
   any rule in policy.rules { rule.name == name and rule.class == stretch.class }
+}
+
+spec fn are_for(meters: [Meter], policy: Policy) -> Bool {
+  meters.size == policy.rules.size
+    and every rank, meter in meters { meter.rule == policy.rules[rank] }
 }
 
 spec fn can_add(stretches: [Stretch], start: Moment) -> Bool {

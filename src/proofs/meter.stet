@@ -1,0 +1,95 @@
+// Why a meter's readings are true of the timeline that it has been recording.
+
+part of meter
+
+// The meter has taken in all of the timeline before `now`.
+internal spec fn Meter.is_in_step(self, timeline: Timeline, now: Moment) -> Bool {
+  opaque
+  @rule == timeline.rule and every at: Position {
+    if timeline.calendar.locates(at)
+        and now <= at.now
+        and timeline.counts_none(now.micros(), at.now.micros()) {
+      @shows_progress(timeline, at)
+    }
+  }
+}
+
+spec fn Meter.shows_progress(self, timeline: Timeline, at: Position) -> Bool {
+  @rule.threshold is not :daily(_) | :weekly(_)
+    or @time_counted(at).micros() == timeline.progress(at)
+}
+
+internal proof fn new_meter_is_in_step(timeline: Timeline, now: Moment) {
+  require timeline.is_idle(start_of_time, now.micros())
+  claim Meter.new(timeline.rule).is_in_step(timeline, now)
+
+  prove every at: Position {
+    if timeline.counts_none(now.micros(), at.now.micros()) { timeline.progress(at) == 0 }
+  } by {
+    no_progress_at_first(timeline, at)
+  }
+}
+
+internal proof fn record_keeps_step(
+  was: Meter,
+  meter: Meter,
+  timeline: Timeline,
+  at: Position,
+  end: Moment,
+  claimant: Text?,
+) {
+  require was.is_in_step(timeline, at.now), timeline.has_step(at, end, claimant)
+  require meter.has_recorded(was, at, end, claimant)
+  claim meter.is_in_step(timeline, end)
+
+  if not is_told_to_ignore(was.rule, claimant) {
+    prove was.shows_progress(timeline, at)
+    prove every later: Position {
+      if timeline.calendar.locates(later)
+          and end <= later.now
+          and timeline.counts_none(end.micros(), later.now.micros()) {
+        meter.shows_progress(timeline, later)
+      }
+    } by {
+      progress_after_step(timeline, at, end, later)
+    }
+  }
+}
+
+internal proof fn gap_keeps_step(
+  was: Meter,
+  meter: Meter,
+  timeline: Timeline,
+  start: Moment,
+  end: Moment,
+) {
+  require was.is_in_step(timeline, start), timeline.has_gap(start.micros(), end.micros())
+  require meter.has_recorded_gap(was, end - start)
+  claim meter.is_in_step(timeline, end)
+
+  prove timeline.counts_none(start.micros(), end.micros())
+}
+
+// A reading at the start of a step says whether the threshold is reached at `inside`.
+internal proof fn reading_holds(
+  meter: Meter,
+  timeline: Timeline,
+  at: Position,
+  end: Moment,
+  claimant: Text?,
+  inside: Position,
+) {
+  require meter.is_in_step(timeline, at.now), timeline.has_step(at, end, claimant)
+  require timeline.calendar.locates(inside), at.now <= inside.now < end
+
+  is_ignored = is_told_to_ignore(meter.rule, claimant)
+  claim meter.rule.threshold is not :daily(_) | :weekly(_) or match meter.reading(at) {
+    :reached => is_ignored or timeline.has_reached(inside)
+    :reached_for(left) => is_ignored or left < end - at.now or timeline.has_reached(inside)
+    :short_by(left) => (not is_ignored and left < end - at.now) or not timeline.has_reached(inside)
+    :out_of_reach => not timeline.has_reached(inside)
+  }
+
+  prove meter.shows_progress(timeline, at)
+  progress_within_step(timeline, at, inside)
+}
