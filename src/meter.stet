@@ -8,8 +8,8 @@ part proofs/meter
 import ./calendar { Position }
 import ./policy { RestPremium, Rule, Run, is_told_to_ignore }
 import ./timeline {
-  Timeline, carries_over, no_progress_at_first, progress_after_step, progress_within_step,
-  start_of_time,
+  Timeline, carries_over, run_lasts, no_progress_at_first, progress_after_step,
+  progress_within_step, start_of_time,
 }
 
 // The day and the week that the latest counted time was in, and when it ended.
@@ -130,14 +130,16 @@ internal spec fn Meter.has_recorded(
 ) -> Bool {
   if is_told_to_ignore(was.rule, claimant) { return self == was }
   @rule == was.rule and every later: Position {
-    if @rule.threshold is :daily(_) | :weekly(_) {
-      @time_counted(later)
+    (@time_counted(later)
         == if carries_over(@rule.threshold, at, later) {
           was.time_counted(at) + (end - at.now)
         } else {
           0s
-        }
-    }
+        })
+      and if @rule.threshold is :consecutive_day(_, _, run) {
+        @first_day_of_run(run, later)
+          == if run_lasts(run, at, later) { was.first_day_of_run(run, at) } else { later.day }
+      }
   }
 }
 

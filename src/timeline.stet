@@ -7,7 +7,7 @@
 part proofs/timeline
 
 import ./calendar { Calendar, Position }
-import ./policy { Rule, Threshold, is_told_to_ignore }
+import ./policy { Rule, Run, Threshold, is_told_to_ignore }
 import ./stretches { Stretch }
 
 // The stretches, as one rule sees them.
@@ -17,8 +17,12 @@ internal spec data Timeline { stretches: List<Stretch>, calendar: Calendar, rule
 internal const start_of_time = -(1 << 59)
 
 internal spec fn Timeline.has_reached(self, at: Position) -> Bool {
-  :daily(after) | :weekly(after) = @rule.threshold else return false
-  @progress(at) >= after.micros()
+  match @rule.threshold {
+    :daily(after) | :weekly(after) | :run_of_days(after, _) => @progress(at) >= after.micros()
+    :consecutive_day(day, after, run) =>
+      at.day - @first_day_of_run(run, at) + 1 >= day and @progress(at) >= after.micros()
+    :short_rest(_, _, _) => false
+  }
 }
 
 // The time that has gone toward the threshold.
@@ -30,8 +34,27 @@ spec fn Timeline.count_start(self, at: Position) -> Int {
   match @rule.threshold {
     :daily(_) => @day_start(at.day)
     :weekly(_) => @week_start(at.week)
-    else => at.now.micros()
+    :run_of_days(_, run) => max(@run_limit(run, at), @day_start(@first_day_of_run(run, at)))
+    :consecutive_day(_, _, run) => max(@run_limit(run, at), @day_start(at.day))
+    :short_rest(_, _, _) => at.now.micros()
   }
+}
+
+internal spec fn Timeline.first_day_of_run(self, run: Run, at: Position) -> Int {
+  @day_after_last_day_off(at.day, @run_limit(run, at))
+}
+
+// Goes back from `day` to one that has no counted time since `limit`.
+spec fn Timeline.day_after_last_day_off(self, day: Int, limit: Int) -> Int {
+  claim result <= day
+
+  if day <= 0 or @counts_none(max(limit, @day_start(day - 1)), @day_start(day)) { return day }
+  @day_after_last_day_off(day - 1, limit)
+}
+
+// No time before this is part of the run.
+spec fn Timeline.run_limit(self, run: Run, at: Position) -> Int {
+  if run == :within_week { @week_start(at.week) } else { start_of_time }
 }
 
 spec fn Timeline.day_start(self, day: Int) -> Int {

@@ -15,8 +15,10 @@ internal spec fn Meter.is_in_step(self, timeline: Timeline, now: Moment) -> Bool
 }
 
 spec fn Meter.shows_progress(self, timeline: Timeline, at: Position) -> Bool {
-  @rule.threshold is not :daily(_) | :weekly(_)
-    or @time_counted(at).micros() == timeline.progress(at)
+  @time_counted(at).micros() == timeline.progress(at)
+    and if @rule.threshold is :consecutive_day(_, _, run) {
+      @first_day_of_run(run, at) == timeline.first_day_of_run(run, at)
+    }
 }
 
 internal proof fn new_meter_is_in_step(timeline: Timeline, now: Moment) {
@@ -24,7 +26,9 @@ internal proof fn new_meter_is_in_step(timeline: Timeline, now: Moment) {
   claim Meter.new(timeline.rule).is_in_step(timeline, now)
 
   prove every at: Position {
-    if timeline.counts_none(now.micros(), at.now.micros()) { timeline.progress(at) == 0 }
+    if timeline.calendar.locates(at) and timeline.counts_none(now.micros(), at.now.micros()) {
+      Meter.new(timeline.rule).shows_progress(timeline, at)
+    }
   } by {
     no_progress_at_first(timeline, at)
   }
@@ -83,7 +87,7 @@ internal proof fn reading_holds(
   require timeline.calendar.locates(inside), at.now <= inside.now < end
 
   is_ignored = is_told_to_ignore(meter.rule, claimant)
-  claim meter.rule.threshold is not :daily(_) | :weekly(_) or match meter.reading(at) {
+  claim meter.rule.threshold is :short_rest(_, _, _) or match meter.reading(at) {
     :reached => is_ignored or timeline.has_reached(inside)
     :reached_for(left) => is_ignored or left < end - at.now or timeline.has_reached(inside)
     :short_by(left) => (not is_ignored and left < end - at.now) or not timeline.has_reached(inside)

@@ -39,8 +39,9 @@ proof fn count_goes_on(timeline: Timeline, from: Int, middle: Int, to: Int) {
 }
 
 internal proof fn no_progress_at_first(timeline: Timeline, at: Position) {
-  require timeline.counts_none(start_of_time, at.now.micros())
+  require timeline.calendar.locates(at), timeline.counts_none(start_of_time, at.now.micros())
   claim timeline.progress(at) == 0
+    and every run: Run { timeline.first_day_of_run(run, at) == at.day }
 
   count_goes_on(timeline, timeline.count_start(at), start_of_time, at.now.micros())
 }
@@ -52,7 +53,7 @@ internal proof fn progress_within_step(timeline: Timeline, at: Position, later: 
 
   (from, to) = (at.now.micros(), later.now.micros())
   claim if timeline.counts_none(from, to) { timeline.progress(later) == timeline.progress(at) }
-  claim if timeline.counts_all(from, to) and timeline.rule.threshold is :daily(_) | :weekly(_) {
+  claim if timeline.counts_all(from, to) and timeline.rule.threshold is not :short_rest(_, _, _) {
     timeline.progress(later) == timeline.progress(at) + to - from
   }
 
@@ -76,6 +77,20 @@ internal proof fn progress_after_step(
       0
     }
 
+  claim every run: Run {
+    timeline.first_day_of_run(run, later)
+      == if run_lasts(run, at, later) { timeline.first_day_of_run(run, at) } else { later.day }
+  }
+
+  run_after_step(timeline, :within_week, at, end, later)
+  run_after_step(timeline, :across_weeks, at, end, later)
+  prove timeline.count_start(at) <= at.now.micros()
+  prove if carries_over(timeline.rule.threshold, at, later) {
+    timeline.count_start(later) == timeline.count_start(at)
+  } else {
+    timeline.count_start(later) >= end.micros()
+  }
+
   count_goes_on(timeline, timeline.count_start(at), at.now.micros(), end.micros())
   count_goes_on(timeline, timeline.count_start(later), end.micros(), later.now.micros())
 }
@@ -85,6 +100,19 @@ internal spec fn carries_over(threshold: Threshold, at: Position, later: Positio
   match threshold {
     :daily(_) => later.day == at.day
     :weekly(_) => later.week == at.week
-    else => false
+    :run_of_days(_, run) => run_lasts(run, at, later)
+    :consecutive_day(_, _, run) => later.day == at.day and run_lasts(run, at, later)
+    :short_rest(_, _, _) => false
   }
+}
+
+internal spec fn run_lasts(run: Run, at: Position, later: Position) -> Bool {
+  later.day <= at.day + 1 and (run == :across_weeks or later.week == at.week)
+}
+
+proof fn run_after_step(timeline: Timeline, run: Run, at: Position, end: Moment, later: Position) {
+  require timeline.calendar.is_step(at, end), timeline.calendar.locates(later), end <= later.now
+  require timeline.counts(at.now.micros()), timeline.counts_none(end.micros(), later.now.micros())
+  claim timeline.first_day_of_run(run, later)
+    == if run_lasts(run, at, later) { timeline.first_day_of_run(run, at) } else { later.day }
 }
