@@ -52,8 +52,8 @@ pub fn classify(activity: [Interval], calendar: Calendar, policy: Policy) -> Rep
     result.totals.values().sum(total => total.micros()) == intervals.total_micros(activity)
   }
 
-  // A daily, weekly or run rule takes over exactly at its threshold, unless a higher rule has the
-  // time, and what it's told to ignore doesn't go toward that threshold.
+  // Every rule takes over exactly at its threshold, unless a higher rule has the time, and what
+  // it's told to ignore doesn't go toward that threshold.
   claim if succeeds {
     crossings.obey_rules(result.stretches, calendar, policy.rules)
   }

@@ -20,7 +20,6 @@ pub spec fn obey_rules(stretches: [Stretch], calendar: Calendar, rules: [Rule]) 
 // While a rule's threshold is reached, the time goes to it or to a rule above it. Otherwise it gets
 // none.
 internal spec fn is_obeyed(timeline: Timeline, rules: [Rule], rank: Int, at: Position) -> Bool {
-  if timeline.rule.threshold is :short_rest(_, _, _) { return true }
   every claimant: Text? {
     if goes_to(timeline.stretches, at.now.micros(), claimant) {
       if timeline.has_reached(at) {

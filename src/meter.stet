@@ -6,10 +6,10 @@
 part proofs/meter
 
 import ./calendar { Position }
-import ./policy { RestPremium, Rule, Run, is_told_to_ignore }
+import ./policy { RestPremium, Rule, Run, is_in_range, is_told_to_ignore }
 import ./timeline {
-  Timeline, carries_over, run_lasts, no_progress_at_first, progress_after_step,
-  progress_within_step, start_of_time,
+  Timeline, carries_over, long_gap_ends_shift, rest_after_counted_time, rest_over_activity,
+  run_lasts, no_progress_at_first, progress_after_step, progress_within_step, start_of_time,
 }
 
 // The day and the week that the latest counted time was in, and when it ended.
@@ -129,7 +129,17 @@ internal spec fn Meter.has_recorded(
   claimant: Text?,
 ) -> Bool {
   if is_told_to_ignore(was.rule, claimant) { return self == was }
-  @rule == was.rule and every later: Position {
+  @rule == was.rule
+    and @latest?.end == end
+    and not @has_shift_ended
+    and (if @rule.threshold is :short_rest(minimum, _, _) {
+      @short_rest_began == was.start_of_short_rest(minimum, at.now)
+    })
+    and @has_added_time(was, at, end)
+}
+
+spec fn Meter.has_added_time(self, was: Meter, at: Position, end: Moment) -> Bool {
+  every later: Position {
     (@time_counted(later)
         == if carries_over(@rule.threshold, at, later) {
           was.time_counted(at) + (end - at.now)

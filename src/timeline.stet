@@ -4,10 +4,10 @@
 //
 // Times are in microseconds here, and a span includes `from` but not `to`.
 
-part proofs/timeline
+part proofs/timeline, proofs/rests
 
 import ./calendar { Calendar, Position }
-import ./policy { Rule, Run, Threshold, is_told_to_ignore }
+import ./policy { Rule, Run, Threshold, is_in_range, is_told_to_ignore }
 import ./stretches { Stretch }
 
 // The stretches, as one rule sees them.
@@ -21,7 +21,10 @@ internal spec fn Timeline.has_reached(self, at: Position) -> Bool {
     :daily(after) | :weekly(after) | :run_of_days(after, _) => @progress(at) >= after.micros()
     :consecutive_day(day, after, run) =>
       at.day - @first_day_of_run(run, at) + 1 >= day and @progress(at) >= after.micros()
-    :short_rest(_, _, _) => false
+    :short_rest(minimum, _, applies) => any began: Int {
+      @follows_short_rest(began, at.now.micros())
+        and (applies == :whole_shift or at.now.micros() < began + minimum.micros())
+    }
   }
 }
 
@@ -55,6 +58,25 @@ spec fn Timeline.day_after_last_day_off(self, day: Int, limit: Int) -> Int {
 // No time before this is part of the run.
 spec fn Timeline.run_limit(self, run: Run, at: Position) -> Int {
   if run == :within_week { @week_start(at.week) } else { start_of_time }
+}
+
+// There was counted time up to `began`. Since then a shift has ended, but there's been no full
+// rest.
+spec fn Timeline.follows_short_rest(self, began: Int, now: Int) -> Bool {
+  @counts(began - 1) and @ends_shift(began, now) and not @has_full_rest(began, now)
+}
+
+// Whether the span has a gap in the activity that's longer than the longest break.
+internal spec fn Timeline.ends_shift(self, from: Int, to: Int) -> Bool {
+  :short_rest(_, longest_break, _) = @rule.threshold else return false
+  length = longest_break.micros() + 1
+  any start in from..=to - length { @is_idle(start, start + length) }
+}
+
+// Whether the span goes for the minimum rest without any counted time.
+spec fn Timeline.has_full_rest(self, from: Int, to: Int) -> Bool {
+  :short_rest(minimum, _, _) = @rule.threshold else return false
+  any start in from..=to - minimum.micros() { @counts_none(start, start + minimum.micros()) }
 }
 
 spec fn Timeline.day_start(self, day: Int) -> Int {

@@ -5,13 +5,16 @@ part of meter
 // The meter has taken in all of the timeline before `now`.
 internal spec fn Meter.is_in_step(self, timeline: Timeline, now: Moment) -> Bool {
   opaque
-  @rule == timeline.rule and every at: Position {
-    if timeline.calendar.locates(at)
-        and now <= at.now
-        and timeline.counts_none(now.micros(), at.now.micros()) {
-      @shows_progress(timeline, at)
+  @rule == timeline.rule
+    and is_in_range(@rule.threshold)
+    and @shows_rest(timeline, now)
+    and every at: Position {
+      if timeline.calendar.locates(at)
+          and now <= at.now
+          and timeline.counts_none(now.micros(), at.now.micros()) {
+        @shows_progress(timeline, at)
+      }
     }
-  }
 }
 
 spec fn Meter.shows_progress(self, timeline: Timeline, at: Position) -> Bool {
@@ -21,8 +24,30 @@ spec fn Meter.shows_progress(self, timeline: Timeline, at: Position) -> Bool {
     }
 }
 
+spec fn Meter.shows_rest(self, timeline: Timeline, now: Moment) -> Bool {
+  if @rule.threshold is not :short_rest(_, _, _) { return true }
+  latest = @latest else return timeline.counts_none(start_of_time, now.micros())
+  stopped = latest.end.micros()
+  latest.end <= now
+    and timeline.counts(stopped - 1)
+    and timeline.counts_none(stopped, now.micros())
+    and @has_shift_ended == timeline.ends_shift(stopped, now.micros())
+    and timeline.is_latest_short_rest(@short_rest_began, stopped)
+}
+
+proof fn meter_finds_short_rest(meter: Meter, timeline: Timeline, now: Moment) {
+  require meter.is_in_step(timeline, now)
+  claim if meter.rule.threshold is :short_rest(minimum, _, _) {
+    timeline.is_latest_short_rest(meter.start_of_short_rest(minimum, now), now.micros())
+  }
+
+  if meter.rule.threshold is :short_rest(minimum, _, _) and meter.latest is some(latest) {
+    rest_after_counted_time(timeline, minimum, meter.short_rest_began, latest.end, now)
+  }
+}
+
 internal proof fn new_meter_is_in_step(timeline: Timeline, now: Moment) {
-  require timeline.is_idle(start_of_time, now.micros())
+  require is_in_range(timeline.rule.threshold), timeline.is_idle(start_of_time, now.micros())
   claim Meter.new(timeline.rule).is_in_step(timeline, now)
 
   prove every at: Position {
@@ -47,6 +72,11 @@ internal proof fn record_keeps_step(
   claim meter.is_in_step(timeline, end)
 
   if not is_told_to_ignore(was.rule, claimant) {
+    prove meter.shows_rest(timeline, end) by {
+      meter_finds_short_rest(was, timeline, at.now)
+      rest_over_activity(timeline, at.now.micros(), end.micros())
+    }
+
     prove was.shows_progress(timeline, at)
     prove every later: Position {
       if timeline.calendar.locates(later)
@@ -72,6 +102,10 @@ internal proof fn gap_keeps_step(
   claim meter.is_in_step(timeline, end)
 
   prove timeline.counts_none(start.micros(), end.micros())
+
+  if was.rule.threshold is :short_rest(_, _, _) and was.latest is some(latest) {
+    long_gap_ends_shift(timeline, latest.end.micros(), start.micros(), end.micros())
+  }
 }
 
 // A reading at the start of a step says whether the threshold is reached at `inside`.
@@ -87,13 +121,18 @@ internal proof fn reading_holds(
   require timeline.calendar.locates(inside), at.now <= inside.now < end
 
   is_ignored = is_told_to_ignore(meter.rule, claimant)
-  claim meter.rule.threshold is :short_rest(_, _, _) or match meter.reading(at) {
+  claim match meter.reading(at) {
     :reached => is_ignored or timeline.has_reached(inside)
     :reached_for(left) => is_ignored or left < end - at.now or timeline.has_reached(inside)
     :short_by(left) => (not is_ignored and left < end - at.now) or not timeline.has_reached(inside)
     :out_of_reach => not timeline.has_reached(inside)
   }
 
-  prove meter.shows_progress(timeline, at)
-  progress_within_step(timeline, at, inside)
+  if meter.rule.threshold is :short_rest(_, _, _) {
+    meter_finds_short_rest(meter, timeline, at.now)
+    rest_over_activity(timeline, at.now.micros(), inside.now.micros())
+  } else {
+    prove meter.shows_progress(timeline, at)
+    progress_within_step(timeline, at, inside)
+  }
 }
