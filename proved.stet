@@ -1,7 +1,9 @@
 // Rules that compare two calls. This file is only here for its proofs.
 
-import ./hours { Calendar, Interval, Policy, Report, classify }
+import ./hours { Calendar, Interval, Policy, Report, Rule, classify }
+import ./src/independence { leaves_out_ignored, rule_keeps_its_time }
 import ./src/intervals { is_active, is_well_formed, join_touching, joined_form_is_unique }
+import ./src/timeline { goes_to }
 
 // Any two ways of writing the same time give the same report, or are both refused. So it changes
 // nothing to split an interval into touching pieces, or to reorder them.
@@ -18,6 +20,36 @@ pub proof fn splitting_changes_nothing(
   }
 
   joined_form_is_unique(join_touching(whole), join_touching(pieces))
+}
+
+// A rule owes none of its time to time that it's told to ignore. If that had never been worked, and
+// it were the only rule, it would still get every moment that it got.
+pub proof fn ignored_time_never_helps(
+  activity: [Interval],
+  counted: [Interval],
+  calendar: Calendar,
+  policy: Policy,
+  alone: Policy,
+  rank: Int,
+  report: Report,
+  without: Report,
+) {
+  require 0 <= rank < policy.rules.size
+
+  rule = policy.rules[rank]
+
+  require alone.rules == [Rule { ..rule, counts: :all }]
+  require classify(activity, calendar, policy) == report
+  require leaves_out_ignored(counted, report.stretches, rule)
+  require classify(counted, calendar, alone) == without
+
+  claim every time: Int {
+    if goes_to(report.stretches, time, rule.name) { goes_to(without.stretches, time, rule.name) }
+  } by {
+    rule_keeps_its_time(
+      report.stretches, without.stretches, counted, calendar, policy.rules, rank, time,
+    )
+  }
 }
 
 // No time is lost or paid twice where one pay period ends and the next begins.

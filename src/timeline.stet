@@ -7,7 +7,7 @@
 part proofs/timeline, proofs/rests
 
 import ./calendar { Calendar, Position }
-import ./policy { Rule, Run, Threshold, is_in_range, is_told_to_ignore }
+import ./policy { Rule, Run, Threshold, depends_on, is_in_range, is_told_to_ignore }
 import ./stretches { Stretch }
 
 // The stretches, as one rule sees them.
@@ -115,7 +115,7 @@ internal spec fn Timeline.is_active(self, time: Int) -> Bool {
 }
 
 // Whether there's activity at this time that went to the rule named `claimant`, or to none.
-internal spec fn goes_to(stretches: [Stretch], time: Int, claimant: Text?) -> Bool {
+pub spec fn goes_to(stretches: [Stretch], time: Int, claimant: Text?) -> Bool {
   any stretch in stretches {
     stretch.start.micros() <= time < stretch.end.micros() and stretch.rule == claimant
   }

@@ -116,3 +116,59 @@ proof fn run_after_step(timeline: Timeline, run: Run, at: Position, end: Moment,
   claim timeline.first_day_of_run(run, later)
     == if run_lasts(run, at, later) { timeline.first_day_of_run(run, at) } else { later.day }
 }
+
+// If a threshold is reached, it's also reached in any timeline that has counted the same time so
+// far, and has been idle at least as much.
+internal proof fn only_counted_time_matters(
+  a: Timeline,
+  b: Timeline,
+  at_a: Position,
+  at_b: Position,
+) {
+  threshold = a.rule.threshold
+  now = at_a.now.micros()
+
+  require is_in_range(threshold), b.rule.threshold == threshold, at_a.now == at_b.now
+  require a.calendar.locates(at_a), b.calendar.locates(at_b)
+  require if depends_on(threshold, :day) { a.calendar.days == b.calendar.days }
+  require if depends_on(threshold, :week) { a.calendar.weeks == b.calendar.weeks }
+  require count_alike(a, b, now)
+  require every time: Int {
+    if time < now and b.is_active(time) { a.is_active(time) }
+  }
+
+  claim if a.has_reached(at_a) { b.has_reached(at_b) }
+
+  prove if depends_on(threshold, :day) { at_a.day == at_b.day }
+  prove if depends_on(threshold, :week) { at_a.week == at_b.week }
+  if threshold is :run_of_days(_, run) | :consecutive_day(_, _, run) {
+    same_last_day_off(a, b, at_a.day, a.run_limit(run, at_a), now)
+  }
+
+  same_count(a, b, a.count_start(at_a), now)
+  prove every began: Int {
+    if a.follows_short_rest(began, now) { b.follows_short_rest(began, now) }
+  }
+}
+
+spec fn count_alike(a: Timeline, b: Timeline, now: Int) -> Bool {
+  every time: Int {
+    if time < now { a.counts(time) == b.counts(time) }
+  }
+}
+
+proof fn same_count(a: Timeline, b: Timeline, from: Int, to: Int) {
+  require count_alike(a, b, to)
+  claim a.counted(from, to) == b.counted(from, to)
+  decreases to - from
+
+  if from < to { same_count(a, b, from, to - 1) }
+}
+
+proof fn same_last_day_off(a: Timeline, b: Timeline, day: Int, limit: Int, now: Int) {
+  require count_alike(a, b, now), a.calendar.days == b.calendar.days
+  require day <= a.calendar.days.size, a.day_start(day) <= now
+  claim a.day_after_last_day_off(day, limit) == b.day_after_last_day_off(day, limit)
+
+  if day > 0 { same_last_day_off(a, b, day - 1, limit, now) }
+}
