@@ -1,7 +1,9 @@
 // Rules that compare two calls. This file is only here for its proofs.
 
 import ./hours { Calendar, Interval, Policy, Report, Rule, classify }
-import ./src/independence { leaves_out_ignored, rule_keeps_its_time }
+import ./src/independence {
+  agree_where_needed, leaves_out_ignored, rule_keeps_its_time, rules_leave_no_choice,
+}
 import ./src/intervals { is_active, is_well_formed, join_touching, joined_form_is_unique }
 import ./src/timeline { goes_to }
 
@@ -49,6 +51,28 @@ pub proof fn ignored_time_never_helps(
     rule_keeps_its_time(
       report.stretches, without.stretches, counted, calendar, policy.rules, rank, time,
     )
+  }
+}
+
+// Boundaries that a policy is said not to need can't change which rule gets any moment. So it's
+// safe to accept activity that they don't cover.
+pub proof fn unneeded_boundaries_change_nothing(
+  activity: [Interval],
+  calendar: Calendar,
+  other_calendar: Calendar,
+  policy: Policy,
+  report: Report,
+  other: Report,
+) {
+  require agree_where_needed(calendar, other_calendar, policy.rules)
+  require classify(activity, calendar, policy) == report
+  require classify(activity, other_calendar, policy) == other
+  claim every time: Int {
+    every claimant: Text? {
+      goes_to(report.stretches, time, claimant) == goes_to(other.stretches, time, claimant)
+    }
+  } by {
+    rules_leave_no_choice(report.stretches, other.stretches, calendar, other_calendar, policy, time)
   }
 }
 

@@ -31,7 +31,7 @@ internal spec fn is_obeyed(timeline: Timeline, rules: [Rule], rank: Int, at: Pos
   }
 }
 
-spec fn ranks_at_least(claimant: Text?, rules: [Rule], rank: Int) -> Bool {
+internal spec fn ranks_at_least(claimant: Text?, rules: [Rule], rank: Int) -> Bool {
   any higher, rule in rules { higher <= rank and claimant == rule.name }
 }
 

@@ -1,11 +1,11 @@
 // What a rule's time doesn't depend on. None of this is compiled.
 
 import ./calendar { Calendar }
-import ./crossings { is_obeyed, obey_rules }
+import ./crossings { is_obeyed, obey_rules, ranks_at_least }
 import ./intervals { Interval, is_active }
-import ./policy { Rule, is_in_range, is_told_to_ignore }
-import ./stretches { Stretch, is_classified }
-import ./timeline { Timeline, goes_to, only_counted_time_matters }
+import ./policy { Policy, Rule, is_in_range, is_needed, is_told_to_ignore }
+import ./stretches { Stretch, has_class_of_rule, is_classified }
+import ./timeline { Timeline, goes_to, only_counted_time_matters, start_of_time }
 
 // `counted` has the time of `stretches`, without what the rule is told to ignore.
 pub spec fn leaves_out_ignored(counted: [Interval], stretches: [Stretch], rule: Rule) -> Bool {
@@ -52,5 +52,83 @@ pub proof fn rule_keeps_its_time(
     prove is_obeyed(with_ignored, rules, rank, at) and is_obeyed(without, [only], 0, at)
     only_counted_time_matters(with_ignored, without, at, at)
     prove with_ignored.counts(time)
+  }
+}
+
+pub spec fn agree_where_needed(a: Calendar, b: Calendar, rules: [Rule]) -> Bool {
+  (if is_needed(rules, :day) { a.days == b.days })
+    and if is_needed(rules, :week) { a.weeks == b.weeks }
+}
+
+// There's only one way to obey the rules, since the time before each moment decides who gets it.
+pub proof fn rules_leave_no_choice(
+  a: List<Stretch>,
+  b: List<Stretch>,
+  calendar_a: Calendar,
+  calendar_b: Calendar,
+  policy: Policy,
+  time: Int,
+) {
+  require agree_where_needed(calendar_a, calendar_b, policy.rules)
+  require obey_rules(a, calendar_a, policy.rules), obey_rules(b, calendar_b, policy.rules)
+  require every stretch in a { has_class_of_rule(stretch, policy) }
+  require every stretch in b { has_class_of_rule(stretch, policy) }
+  require every moment: Moment { is_classified(a, moment) == is_classified(b, moment) }
+  claim agree_up_to(a, b, time)
+  decreases time - start_of_time + 1
+
+  if time >= start_of_time {
+    rules_leave_no_choice(a, b, calendar_a, calendar_b, policy, time - 1)
+  }
+
+  if start_of_time <= time <= Int.max_value() and Moment.checked_from_micros(time) is some(now) {
+    prove is_classified(a, now) == any claimant: Text? { goes_to(a, time, claimant) }
+    prove is_classified(b, now) == any claimant: Text? { goes_to(b, time, claimant) }
+    prove every in_a: Text? {
+      every in_b: Text? {
+        if goes_to(a, time, in_a) and goes_to(b, time, in_b) { in_a == in_b }
+      }
+    } by {
+      same_claimant(a, b, calendar_a, calendar_b, policy, now, in_a, in_b)
+    }
+  }
+}
+
+spec fn agree_up_to(a: [Stretch], b: [Stretch], last: Int) -> Bool {
+  every time: Int {
+    every claimant: Text? {
+      if time <= last { goes_to(a, time, claimant) == goes_to(b, time, claimant) }
+    }
+  }
+}
+
+proof fn same_claimant(
+  a: List<Stretch>,
+  b: List<Stretch>,
+  calendar_a: Calendar,
+  calendar_b: Calendar,
+  policy: Policy,
+  now: Moment,
+  in_a: Text?,
+  in_b: Text?,
+) {
+  rules = policy.rules
+
+  require agree_where_needed(calendar_a, calendar_b, rules), agree_up_to(a, b, now.micros() - 1)
+  require obey_rules(a, calendar_a, rules), obey_rules(b, calendar_b, rules)
+  require goes_to(a, now.micros(), in_a), goes_to(b, now.micros(), in_b)
+
+  claim every rule in rules { (in_a == rule.name) == (in_b == rule.name) }
+
+  (at_a, at_b) = (calendar_a.position(now), calendar_b.position(now))
+  prove every rank, rule in rules {
+    (if in_a == rule.name { ranks_at_least(in_b, rules, rank) })
+      and if in_b == rule.name { ranks_at_least(in_a, rules, rank) }
+  } by {
+    first = Timeline { stretches: a, calendar: calendar_a, rule }
+    second = Timeline { stretches: b, calendar: calendar_b, rule }
+    prove is_obeyed(first, rules, rank, at_a) and is_obeyed(second, rules, rank, at_b)
+    only_counted_time_matters(first, second, at_a, at_b)
+    only_counted_time_matters(second, first, at_b, at_a)
   }
 }
