@@ -5,6 +5,7 @@ import ./src/independence {
   agree_where_needed, leaves_out_ignored, rule_keeps_its_time, rules_leave_no_choice,
 }
 import ./src/intervals { is_active, is_well_formed, join_touching, joined_form_is_unique }
+import ./src/report { micros_within, periods_add_up }
 import ./src/timeline { goes_to }
 
 // Any two ways of writing the same time give the same report, or are both refused. So it changes
@@ -77,11 +78,28 @@ pub proof fn unneeded_boundaries_change_nothing(
 }
 
 // No time is lost or paid twice where one pay period ends and the next begins.
-pub proof fn pay_periods_add_up(report: Report, start: Moment, middle: Moment, end: Moment) {
+pub proof fn pay_periods_add_up(
+  report: Report,
+  start: Moment,
+  middle: Moment,
+  end: Moment,
+  whole: Report,
+  first: Report,
+  second: Report,
+) {
   require start <= middle <= end
-  claim every class, total in report.during(Interval { start, end }).totals {
-    total.micros()
-      == report.during(Interval { start, end: middle }).totals[class].micros()
-        + report.during(Interval { start: middle, end }).totals[class].micros()
+  require report.during(Interval { start, end }) == whole
+  require report.during(Interval { start, end: middle }) == first
+  require report.during(Interval { start: middle, end }) == second
+  claim every class, _ in report.totals {
+    whole.totals[class].micros() == first.totals[class].micros() + second.totals[class].micros()
+  } by {
+    prove whole.totals[class].micros()
+      == micros_within(report.stretches, class, Interval { start, end })
+    prove first.totals[class].micros()
+      == micros_within(report.stretches, class, Interval { start, end: middle })
+    prove second.totals[class].micros()
+      == micros_within(report.stretches, class, Interval { start: middle, end })
+    periods_add_up(report.stretches, class, start, middle, end)
   }
 }

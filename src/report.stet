@@ -1,20 +1,21 @@
 // Stretches, with a total for each class.
 
 import ./intervals { Interval }
-import ./stretches { Stretch, are_in_order, classified_micros }
+import ./stretches { Stretch, are_in_order, classified_micros, have_no_needless_cut }
 
 // The stretches are in order of time. `totals` has every class of the policy, even one that got no
 // time, with the base class first and the others in order of rank.
 pub type Report { pub readonly stretches: List<Stretch>, pub readonly totals: Map<Text, Duration> }
   // No moment has two classes.
   claim are_in_order(@stretches)
+  claim have_no_needless_cut(@stretches)
   claim every stretch in @stretches { @totals.has(stretch.class) }
   claim totals_match(@totals, @stretches)
 
 pub Report is Equal
 
 pub fn add_up(take stretches: List<Stretch>, classes: [Text]) -> Report {
-  proved require are_in_order(stretches)
+  proved require are_in_order(stretches) and have_no_needless_cut(stretches)
   proved require every stretch in stretches { classes.has(stretch.class) }
   claim result.stretches == old stretches
   claim if classes.all_distinct(class => class) { result.totals.keys() == classes }
@@ -59,13 +60,15 @@ pub fn Report.during(self, period: Interval) -> Report {
 
   // It has the same classes in the same order, each with its time in the period.
   claim result.totals.keys() == @totals.keys()
-  claim every class, total in result.totals {
-    total.micros() == micros_within(@stretches, class, period)
+  claim every class, _ in @totals {
+    result.totals.get(class) is some(total)
+      and total.micros() == micros_within(@stretches, class, period)
   }
 
   claim terminates
 
   inside = @stretches.filter_map(stretch => part_within(stretch, period))
+  proof parts_stay_in_order(@stretches, period)
   prove every class: Text {
     micros_of_class(inside, class) == micros_within(@stretches, class, period)
   } by {
@@ -80,11 +83,31 @@ fn part_within(stretch: Stretch, period: Interval) -> Stretch? {
   if start < end { Stretch { ..stretch, start, end } } else { none }
 }
 
+proof fn parts_stay_in_order(stretches: [Stretch], period: Interval) {
+  require are_in_order(stretches), have_no_needless_cut(stretches)
+
+  parts = stretches.filter_map(stretch => part_within(stretch, period))
+  claim are_in_order(parts) and have_no_needless_cut(parts)
+}
+
 proof fn parts_add_up(stretches: [Stretch], class: Text, period: Interval) {
   claim micros_of_class(stretches.filter_map(stretch => part_within(stretch, period)), class)
     == micros_within(stretches, class, period)
 
   if stretches.size > 0 { parts_add_up(stretches[..stretches.size - 1], class, period) }
+}
+
+pub proof fn periods_add_up(
+  stretches: [Stretch],
+  class: Text,
+  start: Moment,
+  middle: Moment,
+  end: Moment,
+) {
+  require start <= middle <= end
+  claim micros_within(stretches, class, Interval { start, end })
+    == micros_within(stretches, class, Interval { start, end: middle })
+      + micros_within(stretches, class, Interval { start: middle, end })
 }
 
 spec fn has_label(stretches: [Stretch], moment: Moment, class: Text, rule: Text?) -> Bool {
@@ -93,7 +116,7 @@ spec fn has_label(stretches: [Stretch], moment: Moment, class: Text, rule: Text?
   }
 }
 
-spec fn micros_within(stretches: [Stretch], class: Text, period: Interval) -> Int {
+pub spec fn micros_within(stretches: [Stretch], class: Text, period: Interval) -> Int {
   stretches.sum(stretch => if stretch.class == class { shared_micros(stretch, period) } else { 0 })
 }
 

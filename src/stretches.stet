@@ -18,12 +18,13 @@ pub fn cut(activity: [Interval], calendar: Calendar, policy: Policy) -> List<Str
   proved require are_apart(activity)
   claim are_in_order(result) and classified_micros(result) == total_micros(activity)
   claim every moment: Moment { is_classified(result, moment) == is_active(activity, moment) }
+  claim have_no_needless_cut(result)
   claim obey_rules(result, calendar, policy.rules)
   claim every stretch in result { has_class_of_rule(stretch, policy) }
 
   var meters = policy.rules.map(Meter.new), stretches = List<Stretch>()
   for index, interval in activity {
-    invariant are_in_order(stretches)
+    invariant are_in_order(stretches) and have_no_needless_cut(stretches)
     invariant are_for(meters, policy)
     invariant if index == 0 {
       every rank, rule in policy.rules { meters[rank] == Meter.new(rule) }
@@ -153,6 +154,13 @@ pub spec fn are_in_order(stretches: [Stretch]) -> Bool {
     }
 }
 
+// Two stretches that touch have different rules.
+pub spec fn have_no_needless_cut(stretches: [Stretch]) -> Bool {
+  every at in 1..stretches.size {
+    stretches[at - 1].end != stretches[at].start or stretches[at - 1].rule != stretches[at].rule
+  }
+}
+
 pub spec fn has_class_of_rule(stretch: Stretch, policy: Policy) -> Bool {
   name = stretch.rule else return stretch.class == policy.base_class
   any rule in policy.rules { rule.name == name and rule.class == stretch.class }
@@ -164,12 +172,15 @@ spec fn are_for(meters: [Meter], policy: Policy) -> Bool {
 }
 
 spec fn can_add(stretches: [Stretch], start: Moment) -> Bool {
-  are_in_order(stretches) and every stretch in stretches { stretch.end <= start }
+  are_in_order(stretches)
+    and have_no_needless_cut(stretches)
+    and every stretch in stretches { stretch.end <= start }
 }
 
 // `after` has the time of `before`, followed by the time from `start` to `end`.
 spec fn is_extended(before: [Stretch], after: [Stretch], start: Moment, end: Moment) -> Bool {
   are_in_order(after)
+    and have_no_needless_cut(after)
     and after.last()?.end == end
     and classified_micros(after) == classified_micros(before) + end.micros() - start.micros()
     and every moment: Moment {
