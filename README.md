@@ -70,7 +70,7 @@ Each rule says which minutes go toward its threshold. Unclaimed minutes and its 
 | `classify(activity, calendar, policy)` | Returns a `Report` for one person or machine | `ActivityError`, `OutsideCalendar` |
 | `report.during(period)` | Keeps just one day or pay period | |
 
-Rules know only the activity that you pass. For a pay period, also pass the earlier part of its first week, the run that it starts in and the shift before it, and then use `during`.
+Rules know only the activity that you pass. For a pay period, also pass the earlier part of its first day and week, the run that it starts in and the shift before it, and then use `during`. That may not be enough if a rule ignores another, since what it counts then depends on how that earlier time was classified. For such a policy, go back to a gap in the activity that takes in a whole day off, the start of a week and a full rest.
 
 ## What's proved
 For every input to `classify`:
