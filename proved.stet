@@ -94,12 +94,13 @@ pub proof fn pay_periods_add_up(
   claim every class, _ in report.totals {
     whole.totals[class].micros() == first.totals[class].micros() + second.totals[class].micros()
   } by {
+    // Each total is the class's time in that period.
     prove whole.totals[class].micros()
-      == micros_within(report.stretches, class, Interval { start, end })
-    prove first.totals[class].micros()
-      == micros_within(report.stretches, class, Interval { start, end: middle })
-    prove second.totals[class].micros()
-      == micros_within(report.stretches, class, Interval { start: middle, end })
+        == micros_within(report.stretches, class, Interval { start, end })
+      and first.totals[class].micros()
+        == micros_within(report.stretches, class, Interval { start, end: middle })
+      and second.totals[class].micros()
+        == micros_within(report.stretches, class, Interval { start: middle, end })
     periods_add_up(report.stretches, class, start, middle, end)
   }
 }

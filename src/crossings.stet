@@ -2,7 +2,7 @@
 // true. None of this is compiled.
 
 import ./calendar { Calendar, Position }
-import ./meter { Meter, gap_keeps_step, new_meter_is_in_step, reading_holds, record_keeps_step }
+import ./meter { Meter, gap_keeps_step, reading_holds, record_keeps_step }
 import ./policy { Policy, Rule, is_told_to_ignore }
 import ./stretches { Stretch, are_in_order }
 import ./timeline { Timeline, goes_to }
@@ -122,22 +122,6 @@ internal proof fn starts_on_track(
   require meters.size == policy.rules.size
   require every rank, rule in policy.rules { meters[rank] == Meter.new(rule) }
   claim is_on_track(meters, [], calendar, policy, now)
-
-  prove every finished: List<Stretch> {
-    every rank, rule in policy.rules {
-      if agree_before(finished, [], now) {
-        is_followed(
-          meters[rank],
-          Timeline { stretches: finished, calendar, rule },
-          policy.rules,
-          rank,
-          now,
-        )
-      }
-    }
-  } by {
-    new_meter_is_in_step(Timeline { stretches: finished, calendar, rule }, now)
-  }
 }
 
 internal proof fn stays_on_track(
@@ -174,7 +158,6 @@ internal proof fn stays_on_track(
       }
     }
   } by {
-    prove agree_before(finished, before, at.now)
     step_is_followed(
       were[rank],
       meters[rank],
@@ -207,11 +190,6 @@ proof fn step_is_followed(
   require suits(stretch, was, rules, rank, at),
     meter.has_recorded(was, at, stretch.end, stretch.rule)
   claim is_followed(meter, timeline, rules, rank, stretch.end)
-
-  prove was.rule == timeline.rule
-  prove every time in at.now.micros()..stretch.end.micros() {
-    goes_to(timeline.stretches, time, stretch.rule)
-  }
 
   record_keeps_step(was, meter, timeline, at, stretch.end, stretch.rule)
   prove every inside: Position {
@@ -251,7 +229,6 @@ internal proof fn gap_stays_on_track(
       }
     }
   } by {
-    prove agree_before(finished, stretches, start)
     gap_keeps_step(
       were[rank],
       meters[rank],
@@ -272,6 +249,4 @@ internal proof fn ends_in_obedience(
   require is_on_track(meters, stretches, calendar, policy, end)
   require every stretch in stretches { stretch.end <= end }
   claim obey_rules(stretches, calendar, policy.rules)
-
-  prove agree_before(stretches, stretches, end)
 }

@@ -40,18 +40,11 @@ pub proof fn rule_keeps_its_time(
 
   with_ignored = Timeline { stretches: all, calendar, rule }
   without = Timeline { stretches: alone, calendar, rule: only }
-  prove every earlier: Int { with_ignored.counts(earlier) == without.is_active(earlier) } by {
-    if Moment.checked_from_micros(earlier) is some(moment) {
-      prove with_ignored.counts(earlier) == is_active(counted, moment)
-      prove without.is_active(earlier) == is_classified(alone, moment)
-    }
-  }
+  prove every earlier: Int { with_ignored.counts(earlier) == without.is_active(earlier) }
 
   if Moment.checked_from_micros(time) is some(now) {
     at = calendar.position(now)
-    prove is_obeyed(with_ignored, rules, rank, at) and is_obeyed(without, [only], 0, at)
     only_counted_time_matters(with_ignored, without, at, at)
-    prove with_ignored.counts(time)
   }
 }
 
@@ -83,7 +76,8 @@ pub proof fn rules_leave_no_choice(
 
   if start_of_time <= time <= Int.max_value() and Moment.checked_from_micros(time) is some(now) {
     prove is_classified(a, now) == any claimant: Text? { goes_to(a, time, claimant) }
-    prove is_classified(b, now) == any claimant: Text? { goes_to(b, time, claimant) }
+
+    // Both have activity now or neither does, and it goes to the same rule.
     prove every in_a: Text? {
       every in_b: Text? {
         if goes_to(a, time, in_a) and goes_to(b, time, in_b) { in_a == in_b }
@@ -127,7 +121,6 @@ proof fn same_claimant(
   } by {
     first = Timeline { stretches: a, calendar: calendar_a, rule }
     second = Timeline { stretches: b, calendar: calendar_b, rule }
-    prove is_obeyed(first, rules, rank, at_a) and is_obeyed(second, rules, rank, at_b)
     only_counted_time_matters(first, second, at_a, at_b)
     only_counted_time_matters(second, first, at_b, at_a)
   }

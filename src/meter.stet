@@ -8,8 +8,7 @@ part proofs/meter
 import ./calendar { Position }
 import ./policy { RestPremium, Rule, Run, is_in_range, is_told_to_ignore }
 import ./timeline {
-  Timeline, carries_over, long_gap_ends_shift, rest_after_counted_time, rest_over_activity,
-  run_lasts, no_progress_at_first, progress_after_step, progress_within_step, start_of_time,
+  Timeline, carries_over, progress_after_step, rest_over_activity, run_lasts, start_of_time,
 }
 
 // The day and the week that the latest counted time was in, and when it ended.

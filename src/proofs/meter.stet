@@ -40,23 +40,6 @@ proof fn meter_finds_short_rest(meter: Meter, timeline: Timeline, now: Moment) {
   claim if meter.rule.threshold is :short_rest(minimum, _, _) {
     timeline.is_latest_short_rest(meter.start_of_short_rest(minimum, now), now.micros())
   }
-
-  if meter.rule.threshold is :short_rest(minimum, _, _) and meter.latest is some(latest) {
-    rest_after_counted_time(timeline, minimum, meter.short_rest_began, latest.end, now)
-  }
-}
-
-internal proof fn new_meter_is_in_step(timeline: Timeline, now: Moment) {
-  require is_in_range(timeline.rule.threshold), timeline.is_idle(start_of_time, now.micros())
-  claim Meter.new(timeline.rule).is_in_step(timeline, now)
-
-  prove every at: Position {
-    if timeline.calendar.locates(at) and timeline.counts_none(now.micros(), at.now.micros()) {
-      Meter.new(timeline.rule).shows_progress(timeline, at)
-    }
-  } by {
-    no_progress_at_first(timeline, at)
-  }
 }
 
 internal proof fn record_keeps_step(
@@ -72,12 +55,6 @@ internal proof fn record_keeps_step(
   claim meter.is_in_step(timeline, end)
 
   if not is_told_to_ignore(was.rule, claimant) {
-    prove meter.shows_rest(timeline, end) by {
-      meter_finds_short_rest(was, timeline, at.now)
-      rest_over_activity(timeline, at.now.micros(), end.micros())
-    }
-
-    prove was.shows_progress(timeline, at)
     prove every later: Position {
       if timeline.calendar.locates(later)
           and end <= later.now
@@ -100,12 +77,6 @@ internal proof fn gap_keeps_step(
   require was.is_in_step(timeline, start), timeline.has_gap(start.micros(), end.micros())
   require meter.has_recorded_gap(was, end - start)
   claim meter.is_in_step(timeline, end)
-
-  prove timeline.counts_none(start.micros(), end.micros())
-
-  if was.rule.threshold is :short_rest(_, _, _) and was.latest is some(latest) {
-    long_gap_ends_shift(timeline, latest.end.micros(), start.micros(), end.micros())
-  }
 }
 
 // A reading at the start of a step says whether the threshold is reached at `inside`.
@@ -131,8 +102,5 @@ internal proof fn reading_holds(
   if meter.rule.threshold is :short_rest(_, _, _) {
     meter_finds_short_rest(meter, timeline, at.now)
     rest_over_activity(timeline, at.now.micros(), inside.now.micros())
-  } else {
-    prove meter.shows_progress(timeline, at)
-    progress_within_step(timeline, at, inside)
   }
 }

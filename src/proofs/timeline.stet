@@ -38,28 +38,6 @@ proof fn count_goes_on(timeline: Timeline, from: Int, middle: Int, to: Int) {
   if middle < to { count_goes_on(timeline, from, middle, to - 1) }
 }
 
-internal proof fn no_progress_at_first(timeline: Timeline, at: Position) {
-  require timeline.calendar.locates(at), timeline.counts_none(start_of_time, at.now.micros())
-  claim timeline.progress(at) == 0
-    and every run: Run { timeline.first_day_of_run(run, at) == at.day }
-
-  count_goes_on(timeline, timeline.count_start(at), start_of_time, at.now.micros())
-}
-
-// Up to the next boundary, progress grows by just the time that's counted.
-internal proof fn progress_within_step(timeline: Timeline, at: Position, later: Position) {
-  require timeline.calendar.locates(at)
-  require at.now <= later.now, at.day == later.day, at.week == later.week
-
-  (from, to) = (at.now.micros(), later.now.micros())
-  claim if timeline.counts_none(from, to) { timeline.progress(later) == timeline.progress(at) }
-  claim if timeline.counts_all(from, to) and timeline.rule.threshold is not :short_rest(_, _, _) {
-    timeline.progress(later) == timeline.progress(at) + to - from
-  }
-
-  count_goes_on(timeline, timeline.count_start(at), from, to)
-}
-
 // After counted time, progress is kept or lost as a whole until there's more.
 internal proof fn progress_after_step(
   timeline: Timeline,
@@ -77,22 +55,15 @@ internal proof fn progress_after_step(
       0
     }
 
+  // The step's day has counted time, and any day between it and `later` is a day off.
   claim every run: Run {
     timeline.first_day_of_run(run, later)
       == if run_lasts(run, at, later) { timeline.first_day_of_run(run, at) } else { later.day }
-  }
-
-  run_after_step(timeline, :within_week, at, end, later)
-  run_after_step(timeline, :across_weeks, at, end, later)
-  prove timeline.count_start(at) <= at.now.micros()
-  prove if carries_over(timeline.rule.threshold, at, later) {
-    timeline.count_start(later) == timeline.count_start(at)
-  } else {
-    timeline.count_start(later) >= end.micros()
+  } by {
+    run_after_step(timeline, run, at, end, later)
   }
 
   count_goes_on(timeline, timeline.count_start(at), at.now.micros(), end.micros())
-  count_goes_on(timeline, timeline.count_start(later), end.micros(), later.now.micros())
 }
 
 // Whether progress at `at` still stands at `later`, if no day in between has counted time.
@@ -139,15 +110,8 @@ internal proof fn only_counted_time_matters(
 
   claim if a.has_reached(at_a) { b.has_reached(at_b) }
 
-  prove if depends_on(threshold, :day) { at_a.day == at_b.day }
-  prove if depends_on(threshold, :week) { at_a.week == at_b.week }
   if threshold is :run_of_days(_, run) | :consecutive_day(_, _, run) {
     same_last_day_off(a, b, at_a.day, a.run_limit(run, at_a), now)
-  }
-
-  same_count(a, b, a.count_start(at_a), now)
-  prove every began: Int {
-    if a.follows_short_rest(began, now) { b.follows_short_rest(began, now) }
   }
 }
 
@@ -155,14 +119,6 @@ spec fn count_alike(a: Timeline, b: Timeline, now: Int) -> Bool {
   every time: Int {
     if time < now { a.counts(time) == b.counts(time) }
   }
-}
-
-proof fn same_count(a: Timeline, b: Timeline, from: Int, to: Int) {
-  require count_alike(a, b, to)
-  claim a.counted(from, to) == b.counted(from, to)
-  decreases to - from
-
-  if from < to { same_count(a, b, from, to - 1) }
 }
 
 proof fn same_last_day_off(a: Timeline, b: Timeline, day: Int, limit: Int, now: Int) {
