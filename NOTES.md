@@ -12,6 +12,7 @@
 3. Splitting an interval into touching pieces changes nothing.
 4. A minute that a rule is told to ignore never moves that rule closer to its threshold.
 5. The rate changes exactly where a threshold is crossed, and each minute goes to the highest-ranked rule whose threshold has been reached.
+6. The part of a report for a period has all of that period's time and no other, with the same classes and rules.
 
 ## Other rules
 - An interval includes its start and not its end, and a boundary belongs to the period that it starts.
@@ -20,6 +21,7 @@
 - A shift that crosses a boundary counts toward each day or week for the part that's in it, and makes both days part of a run. Its stretch is cut there only if the rule changes.
 - A week may start in the middle of a day. For a `:within_week` run, the rest of that day is day 1, and its time starts from zero.
 - A short-rest rule measures rest from the last minute that it counted, so ignored time lengthens a rest. Only real idle time makes the gap that starts a short rest, so ignored time in the middle of a shift never causes one.
+- A `:whole_shift` rule stops early if it goes for its minimum rest without counting anything, even in the middle of a shift.
 - The first shift that's supplied is taken to follow a full rest.
 - The totals have every class of the policy, even at zero: the base class, and then the others by rank. Rules may share a class, with each other or with the base.
 - A policy is refused for a repeated name, ignoring an unknown rule or oneself, a negative duration, a day below 1, or a longest break that isn't shorter than the minimum rest.

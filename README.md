@@ -73,17 +73,28 @@ Each rule says which minutes go toward its threshold. Unclaimed minutes and its 
 Rules know only the activity that you pass. For a pay period, also pass the earlier part of its first day and week, the run that it starts in and the shift before it, and then use `during`. That may not be enough if a rule ignores another, since what it counts then depends on how that earlier time was classified. For such a policy, go back to a gap in the activity that takes in a whole day off, the start of a week and a full rest.
 
 ## What's proved
-For every input to `classify`:
-- Every active moment is in exactly one stretch, and no idle moment is in any. A stretch has the class of the rule that it names, or else the base class.
+For every input to `classify`, to the microsecond:
+- Every active moment is in exactly one stretch, and no idle moment is in any. A stretch has the class of the rule that it names, or else the base class. Two stretches that touch never have the same rule.
 - Each class's total is the length of its stretches, and the totals add up to the time supplied.
 - Splitting intervals into touching pieces, or reordering them, gives the same report.
-- A daily or weekly rule gets no time until it has counted enough in that day or week. From exactly then, the time goes to it or to a rule above it. Time that it's told to ignore is no part of that count.
-- For a rule of any kind, recording time that it's told to ignore leaves its progress just as it was.
-- The call ends. It refuses activity exactly when an interval is backward, two overlap, or some of it lies outside the days or weeks that the rules need.
+- A rule of any of the five kinds gets time only while its threshold is reached. For all of that while, the time goes to it or to a rule above it.
+- A rule of any kind owes nothing to time that it's told to ignore. If that time had never been worked, and it were the only rule, it would still get every moment that it got.
+- The call ends. It refuses activity exactly when an interval is backward, two overlap, or some of it lies outside the days or weeks that the rules need. Daily, consecutive-day and run-of-days rules need days. Weekly rules and `:within_week` runs need weeks.
+- Boundaries that no rule needs can't change which rule gets any moment.
+
+For the other calls:
+- `during` keeps all of the period's time and no other, with the same classes and rules. It has a total for each of the report's classes, in the same order, which is that class's time in the period. The totals of two touching periods add up to those of the whole.
+- `Policy.new` keeps the rules and the base class as given, and refuses exactly the policies that NOTES.md says it does.
+- `Calendar.new` keeps just the boundaries given, in order and once each.
+
+The proofs stop at what "reached" means. [src/timeline.stet](src/timeline.stet) defines that from the finished stretches, apart from the code that cuts them, and no proof can show that it's what your contract means. The claims are in [hours.stet](hours.stet), on the types and functions in src/, and for those that compare calls, in [proved.stet](proved.stet). They say nothing of a call that runs out of memory.
 
 ## What's only tested
-- Where consecutive-day, run-of-days and short-rest rules start and stop claiming time. Besides examples, 1,000 random policies are compared with a model that decides each minute separately. They also check that a rule would still have claimed its minutes if those that it ignores had never been worked.
-- Which of days and weeks a policy needs, which rules are refused, `calendar_in_zone`, and which time `during` keeps.
-- That two stretches which touch never have the same rule.
+- That "reached" means what the table of rules says. Besides examples, 1,000 random policies are compared with a separate model, once in steps of a minute and once in steps of a microsecond, both whole and through `during`.
+- `calendar_in_zone`. The proofs take a calendar's boundaries as they come.
+- Which rule, interval or period a refusal names, and its words.
+- That the totals from `classify` have just the policy's classes, in order of rank, even those with no time.
+- That a million shifts can be classified.
 
-`during` checks at run time that its period isn't backward, and panics if it is.
+## What's checked at run time
+`during` panics if its period is backward.

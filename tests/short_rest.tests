@@ -51,3 +51,11 @@ test "ignored time in the middle of a shift isn't a short rest" {
   rules = [rule("daily", :daily(8h)), rest(each(RestPremium.all), :unclaimed)]
   expect claimed([shift(0, 13h, 28h)], rules) == ["0 21:00-24:00 daily"]
 }
+
+test "ignored time that lasts for a full rest ends a whole shift's premium" {
+  rules = [rule("daily", :daily(8h)), rest(:whole_shift, :unclaimed)]
+  expect claimed([shift(0, 0h, 1h), shift(0, 7h, 26h)], rules)
+    == ["0 7:00-14:00 rest", "0 14:00-24:00 daily"]
+  expect claimed([shift(0, 0h, 1h), shift(0, 7h + 1m, 26h)], rules)
+    == ["0 7:01-14:01 rest", "0 14:01-24:00 daily", "1 0:00-2:00 rest"]
+}
