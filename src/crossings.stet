@@ -249,4 +249,7 @@ internal proof fn ends_in_obedience(
   require is_on_track(meters, stretches, calendar, policy, end)
   require every stretch in stretches { stretch.end <= end }
   claim obey_rules(stretches, calendar, policy.rules)
+
+  // One way for the stretches to go on is to stop here.
+  prove agree_before(stretches, stretches, end)
 }
