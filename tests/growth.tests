@@ -1,8 +1,66 @@
 // Time that grows much faster than the input. Each of these takes about a second at most, but would
 // take minutes, far over a test's limit, if a call went over the same data again and again.
 
-import hours { Calendar, Interval, Policy }
-import ./helpers { at, rule, shift }
+import hours { Calendar, Interval, Policy, Rule }
+import random
+import time { Date }
+import tzdata
+import ./helpers { at, rule, shift, shifts }
+
+const size = 200_000
+
+// Each way in which a history can be long.
+type Shape = daily_shifts | one_crowded_day | touching_pieces | one_long_interval | empty_intervals
+
+fn activity_of(shape: Shape) -> List<Interval> {
+  match shape {
+    :daily_shifts => shifts(0, size - 1, 8h, 18h)
+    :one_crowded_day => List.filled_by(size, job => shift(0, job * 400ms, job * 400ms + 300ms))
+    :touching_pieces => shifts(0, size - 1, 0h, 24h)
+    :one_long_interval => [Interval { start: at(0), end: at(size) }]
+    :empty_intervals => List.filled(size, shift(0, 8h, 8h))
+  }
+}
+
+fn every_kind_of_rule() -> List<Rule> {
+  [
+    rule("seventh", :consecutive_day(7, 1h, :within_week)),
+    rule("daily", :daily(8h)),
+    rule("weekly", :weekly(40h), :all_except(["daily"])),
+    rule("rest", :short_rest(15h, 1h, :until_rested), :unclaimed),
+    rule("run", :run_of_days(1000h, :across_weeks)),
+  ]
+}
+
+test "a long history of any shape can be classified, and read a period at a time" {
+  var activity = activity_of(each(Shape.all)), rng = random.new(1)
+  end = activity[activity.size - 1].end
+  rng.shuffle(edit activity)
+  calendar = Calendar.new(
+    days: List.filled_by(size + 1, day => at(size - day)),
+    weeks: List.filled_by(size + 7, day => at(day - day % 7)),
+  )
+
+  report = hours.classify(activity, calendar, Policy.new(every_kind_of_rule()))
+
+  // A third of the periods come before the activity, and a third after it.
+  count = size / 4
+  length = (end - at(0)) / count + 1us
+  var micros = 0
+  for period in -count..2 * count {
+    part = report.during(shift(0, period * length, (period + 1) * length))
+    micros += part.totals.values().sum(total => total.micros())
+  }
+
+  expect micros == activity.sum(interval => interval.length().micros())
+}
+
+test "a calendar can span centuries" {
+  chicago = tzdata.load("America/Chicago") else panic("tzdata has this zone")
+  (first, last) = (Date { year: 2001, month: 1, day: 1 }, Date { year: 2400, month: 12, day: 31 })
+  calendar = hours.calendar_in_zone(chicago, first, last, :monday)
+  expect (calendar.days.size - 1, calendar.weeks.size - 1) == (146_097, 20_871)
+}
 
 test "two years with a job in every minute can be billed by the hour" {
   day_count = 730
