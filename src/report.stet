@@ -67,7 +67,8 @@ pub fn Report.during(self, period: Interval) -> Report {
 
   claim terminates
 
-  inside = @stretches.filter_map(stretch => part_within(stretch, period))
+  inside = overlapping(@stretches, period).filter_map(stretch => part_within(stretch, period))
+  prove inside == @stretches.filter_map(stretch => part_within(stretch, period))
   proof parts_stay_in_order(@stretches, period)
   prove every class: Text {
     micros_of_class(inside, class) == micros_within(@stretches, class, period)
@@ -76,6 +77,12 @@ pub fn Report.during(self, period: Interval) -> Report {
   }
 
   add_up(inside, @totals.keys())
+}
+
+// The stretches are in order, so those that a period reaches can be found by binary search.
+fn overlapping(stretches: [Stretch], period: Interval) -> [Stretch] {
+  rest = stretches[stretches.partition_point(stretch => stretch.end <= period.start)..]
+  rest[..rest.partition_point(stretch => stretch.start < period.end)]
 }
 
 fn part_within(stretch: Stretch, period: Interval) -> Stretch? {
