@@ -75,7 +75,7 @@ Rules know only the activity that you pass. For a pay period, also pass the earl
 ## What's proved
 For every input to `classify`, to the microsecond:
 - Every active moment is in exactly one stretch, and no idle moment is in any. A stretch has the class of the rule that it names, or else the base class. Two stretches that touch never have the same rule.
-- Each class's total is the length of its stretches, and the totals add up to the time supplied.
+- There's a total for each of the policy's classes, and for no other. It's the length of that class's stretches, and the totals add up to the time supplied.
 - Splitting intervals into touching pieces, or reordering them, gives the same report.
 - A rule of any of the five kinds gets time only while its threshold is reached. For all of that while, the time goes to it or to a rule above it.
 - A rule of any kind owes nothing to time that it's told to ignore. If that time had never been worked, and it were the only rule, it would still get every moment that it got.
@@ -93,7 +93,7 @@ The proofs stop at what "reached" means. [src/timeline.stet](src/timeline.stet) 
 - That "reached" means what the table of rules says. Besides examples, 1,000 random policies are compared with a separate model, once in steps of a minute and once in steps of a microsecond, both whole and through `during`.
 - `calendar_in_zone`. The proofs take a calendar's boundaries as they come.
 - Which rule, interval or period a refusal names, and its words.
-- That the totals from `classify` have just the policy's classes, in order of rank, even those with no time.
+- That the totals from `classify` are in order of rank.
 - That a million shifts can be classified.
 
 ## What's checked at run time

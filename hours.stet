@@ -52,6 +52,14 @@ pub fn classify(activity: [Interval], calendar: Calendar, policy: Policy) -> Rep
     result.totals.values().sum(total => total.micros()) == intervals.total_micros(activity)
   }
 
+  // A caller can look up any of the policy's classes, even one with no time, and finds no others.
+  claim if succeeds {
+    every class: Text {
+      result.totals.has(class)
+        == (class == policy.base_class or any rule in policy.rules { rule.class == class })
+    }
+  }
+
   // Every rule takes over exactly at its threshold, unless a higher rule has the time, and what
   // it's told to ignore doesn't go toward that threshold.
   claim if succeeds {

@@ -123,6 +123,11 @@ pub fn Policy.new(rules: [Rule], base_class: Str = "regular") -> Policy fails In
 // The base class, and then the rules' classes in order of rank, each once.
 pub fn Policy.classes(self) -> List<Text> {
   claim result.has(@base_class) and every rule in @rules { result.has(rule.class) }
+  claim every class in result {
+    class == @base_class or any rule in @rules { rule.class == class }
+  }
+
+  claim result.all_distinct(class => class)
 
   var classes: List<Text> = [@base_class]
   for rule in @rules { classes.push_unique(rule.class) }
