@@ -24,5 +24,6 @@
 - A `:whole_shift` rule stops early if it goes for its minimum rest without counting anything, even in the middle of a shift.
 - The first shift that's supplied is taken to follow a full rest.
 - The totals have every class of the policy, even at zero: the base class, and then the others by rank. Rules may share a class, with each other or with the base.
+- Touching intervals are joined before they're checked against the calendar, so an `OutsideCalendar` names the joined interval.
 - A policy is refused for a repeated name, ignoring an unknown rule or oneself, a negative duration, a day below 1, or a longest break that isn't shorter than the minimum rest.
 - If the clocks skip or repeat the time at which a day starts, it's read by the clocks as they were before the change.

@@ -80,6 +80,7 @@ For every input to `classify`, to the microsecond:
 - A rule of any of the five kinds gets time only while its threshold is reached. For all of that while, the time goes to it or to a rule above it.
 - A rule of any kind owes nothing to time that it's told to ignore. If that time had never been worked, and it were the only rule, it would still get every moment that it got.
 - The call ends. It refuses activity exactly when an interval is backward, two overlap, or some of it lies outside the days or weeks that the rules need. Daily, consecutive-day and run-of-days rules need days. Weekly rules and `:within_week` runs need weeks.
+- A refusal names what's really at fault: an interval that's backward, two that overlap, or activity that the needed days or weeks don't cover.
 - Boundaries that no rule needs can't change which rule gets any moment.
 
 For the other calls:
@@ -92,7 +93,7 @@ The proofs stop at what "reached" means. [src/timeline.stet](src/timeline.stet) 
 ## What's only tested
 - That "reached" means what the table of rules says. Besides examples, 1,000 random policies are compared with a separate model, once in steps of a minute and once in steps of a microsecond, both whole and through `during`.
 - `calendar_in_zone`. The proofs take a calendar's boundaries as they come.
-- Which rule, interval or period a refusal names, and its words.
+- Which rule and problem `Policy.new` names when it refuses a policy, and the words of every refusal.
 - That the totals from `classify` are in order of rank.
 - That a million shifts can be classified.
 

@@ -79,6 +79,21 @@ pub fn classify(activity: [Interval], calendar: Calendar, policy: Policy) -> Rep
     })
 
   claim (fails ActivityError) == not intervals.is_well_formed(activity)
+
+  // What a refusal names is really at fault.
+  claim if fails ActivityError.backward(interval) {
+    activity.has(interval) and interval.end < interval.start
+  }
+
+  claim if fails ActivityError.overlap(first, second) { intervals.clash(activity, first, second) }
+  claim if fails OutsideCalendar { interval, period } {
+    policies.is_needed(policy.rules, period)
+      and not calendars.is_covered(calendar, period, [interval])
+      and every moment: Moment {
+        if interval.start <= moment < interval.end { intervals.is_active(activity, moment) }
+      }
+  }
+
   claim terminates
 
   joined = intervals.join_touching(activity)

@@ -44,8 +44,12 @@ pub fn check_coverage(calendar: Calendar, period: Period, activity: [Interval])
     fails OutsideCalendar {
   proved require are_apart(activity)
   claim succeeds == is_covered(calendar, period, activity)
+  claim if fails OutsideCalendar { interval, period: named } {
+    named == period and activity.has(interval) and not is_covered(calendar, period, [interval])
+  }
 
   if activity.first_where(interval => not calendar.covers(period, interval)) is some(interval) {
+    prove is_active([interval], interval.start) and is_active([interval], interval.end - 1us)
     fail OutsideCalendar { interval, period }
   }
 }

@@ -33,6 +33,10 @@ pub fn join_touching(activity: [Interval]) -> List<Interval> fails ActivityError
     every moment: Moment { is_active(result, moment) == is_active(activity, moment) }
   }
 
+  claim succeeds == is_well_formed(activity)
+  claim if fails :backward(interval) { activity.has(interval) and interval.end < interval.start }
+  claim if fails :overlap(first, second) { clash(activity, first, second) }
+
   if activity.first_where(interval => interval.end < interval.start) is some(interval) {
     fail :backward(interval)
   }
@@ -45,6 +49,13 @@ pub fn join_touching(activity: [Interval]) -> List<Interval> fails ActivityError
 fn join_sorted(pieces: [Interval]) -> List<Interval> fails ActivityError {
   proved require every piece in pieces { piece.start < piece.end }
   claim succeeds == every at in 1..pieces.size { pieces[at - 1].end <= pieces[at].start }
+  claim never fails :backward(_)
+  claim if fails :overlap(first, second) {
+    any at in 1..pieces.size {
+      pieces[at - 1] == first and pieces[at] == second and second.start < first.end
+    }
+  }
+
   claim if succeeds {
     are_apart(result) and total_micros(result) == total_micros(pieces)
   }
@@ -74,6 +85,13 @@ fn join_sorted(pieces: [Interval]) -> List<Interval> fails ActivityError {
 pub spec fn is_well_formed(activity: [Interval]) -> Bool {
   (every interval in activity { interval.start <= interval.end }) and every i in 0..activity.size {
     every j in 0..i { not share_time(activity[i], activity[j]) }
+  }
+}
+
+// They're two different items of the activity, and share some time.
+pub spec fn clash(activity: [Interval], first: Interval, second: Interval) -> Bool {
+  share_time(first, second) and any i in 0..activity.size {
+    any j in 0..activity.size { i != j and activity[i] == first and activity[j] == second }
   }
 }
 

@@ -85,4 +85,5 @@ test "a refusal names the activity at fault" {
   expect refusal([backward]) == "the interval {at(0, 5h)} to {at(0, 4h)} ends before it starts"
   expect refusal([late, early]) == "the intervals {early} and {late} overlap"
   expect refusal([early]) == "the calendar's days don't cover the activity from {early}"
+  expect refusal([shift(0, -1h, 1h), shift(0, 1h, 2h)]) == refusal([early])
 }
