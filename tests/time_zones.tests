@@ -29,6 +29,30 @@ test "the dates are widened to whole weeks" {
     and lengths(from_sunday.days) == List.filled(14, 24h)
 }
 
+// The date on the zone's clocks at each boundary, where they have to show `starts_at`.
+fn dates_shown(boundaries: [Moment], time_zone: zone.Zone, starts_at: TimeOfDay) -> List<Date> {
+  expect boundaries.all(boundary => time_zone.to_local(boundary).time == starts_at)
+  boundaries.map(boundary => time_zone.to_local(boundary).date)
+}
+
+test "days and weeks start when the clocks say, and no week is missing or spare" {
+  time_zone = tzdata.load(each("America/Chicago", "Australia/Lord_Howe")) else panic("not a zone")
+  starts_at = TimeOfDay.parse(each("00:00:00", "06:30:00", "23:00:00")) else panic("not a time")
+  weekday = each(Weekday.all)
+
+  // The clocks of both zones change between these dates, which fall on each day of the week.
+  first = Date { year: 2027, month: 3, day: each(1..=7) }
+  last = Date { year: 2027, month: 4, day: each(10..=16) }
+  calendar = hours.calendar_in_zone(time_zone, first, last, weekday, starts_at)
+
+  days = dates_shown(calendar.days, time_zone, starts_at)
+  weeks = dates_shown(calendar.weeks, time_zone, starts_at)
+  expect days == weeks[0].through(weeks[weeks.size - 1])
+  expect weeks
+    == days.filter(day => zone.format("%A", day.start_of_day()).lower_ascii() == weekday.name)
+  expect weeks[0] <= first < weeks[1] and weeks[weeks.size - 2] <= last < weeks[weeks.size - 1]
+}
+
 test "a day is shorter or longer when the clocks change" {
   spring = week_of("America/Los_Angeles", "2027-03-14")
   expect lengths(spring.days) == [24h, 24h, 23h, 24h, 24h, 24h, 24h]
@@ -51,4 +75,15 @@ test "dates that make no calendar are refused" {
   expect in_utc("2027-01-05", "2027-01-04", :monday) fails DatesError.backward
   expect in_utc("0000-01-01", "0000-01-01", :monday) fails DatesError.out_of_range
   expect in_utc("9999-12-31", "9999-12-31", :monday) fails DatesError.out_of_range
+}
+
+fn refusal(first: Str, last: Str) -> Text? {
+  _ = in_utc(first, last, :monday) catch e { return "{e}" }
+  none
+}
+
+test "a refusal says what's wrong with the dates" {
+  expect refusal("2027-01-05", "2027-01-04") == "the calendar's last date is before its first"
+  expect refusal("9999-12-31", "9999-12-31")
+    == "the calendar's weeks don't fit in the years 0 to 9999"
 }
