@@ -61,12 +61,14 @@ Each rule says which minutes go toward its threshold. Unclaimed minutes and its 
 | `:unclaimed` | are ignored, whether those rules rank higher or lower |
 | `:all_except(["over 8 a day"])` | are ignored if the rule has one of these names |
 
+What matters is the rule that got the minute. So if "over 12 a day" ranks above "over 8 a day", name both to ignore all daily overtime. A short-rest rule takes the time that it ignores as rest, and enough of that ends a `:whole_shift` premium before the shift does.
+
 ## Calls
 | Call | What it does | It fails with |
 |-|-|-|
 | `Policy.new(rules, base_class)` | Checks the rules | `InvalidRule` |
 | `Calendar.new(days, weeks)` | Takes your own boundaries: eight for seven days. Leave out a list that no rule needs | |
-| `calendar_in_zone(time_zone, first, last, week_starts_on, day_starts_at)` | Makes the whole weeks around those dates, following the clock changes | `DatesError` |
+| `calendar_in_zone(time_zone, first, last, week_starts_on, day_starts_at)` | Makes the whole weeks around the days that start on those dates, following the clock changes | `DatesError` |
 | `classify(activity, calendar, policy)` | Returns a `Report` for one person or machine | `ActivityError`, `OutsideCalendar` |
 | `report.during(period)` | Keeps just one day or pay period | |
 
@@ -78,7 +80,7 @@ For every input to `classify`, to the microsecond:
 - There's a total for each of the policy's classes, and for no other. It's the length of that class's stretches, and the totals add up to the time supplied.
 - Splitting intervals into touching pieces, or reordering them, gives the same report.
 - A rule of any of the five kinds gets time only while its threshold is reached. For all of that while, the time goes to it or to a rule above it.
-- A rule of any kind owes nothing to time that it's told to ignore. If that time had never been worked, and it were the only rule, it would still get every moment that it got.
+- A rule of any kind owes nothing to time that it's told to ignore. If that time had never been worked, and it were the only rule, it would still get every moment that it got. With other rules beside it, ignored time can still change which of them gets a later minute, and so whether that minute counts.
 - The call ends. It refuses activity exactly when an interval is backward, two overlap, or some of it lies outside the days or weeks that the rules need. Daily, consecutive-day and run-of-days rules need days. Weekly rules and `:within_week` runs need weeks.
 - A refusal names what's really at fault: an interval that's backward, two that overlap, or activity that the needed days or weeks don't cover.
 - Boundaries that no rule needs can't change which rule gets any moment.
@@ -95,7 +97,7 @@ The proofs stop at what "reached" means. [src/timeline.stet](src/timeline.stet) 
 - `calendar_in_zone`. The proofs take a calendar's boundaries as they come.
 - Which rule and problem `Policy.new` names when it refuses a policy, and the words of every refusal.
 - That the totals from `classify` are in order of rank.
-- That a million shifts can be classified.
+- Speed: a million shifts can be classified, and a long report can be read a period at a time.
 
 ## What's checked at run time
 `during` panics if its period is backward.

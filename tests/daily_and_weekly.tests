@@ -56,6 +56,20 @@ test "a rule can ignore one that's ranked below it" {
   expect claimed(shifts(0, 1, 8h, 18h), rules) == ["0 16:00-18:00 daily", "1 12:00-18:00 weekly"]
 }
 
+test "an ignored hour can still change which rule claims a later one, and so whether that counts" {
+  rules = [
+    rule("run", :run_of_days(17h, :across_weeks)),
+    rule("daily", :daily(8h)),
+    rule("weekly", :weekly(20h), :all_except(["daily"])),
+  ]
+
+  later = [shift(1, 8h, 17h), shift(3, 8h, 16h)]
+  expect claimed([shift(0, 8h, 16h)] + later, rules)
+    == ["1 16:00-17:00 daily", "3 12:00-16:00 weekly"]
+  expect claimed([shift(0, 8h, 17h)] + later, rules)
+    == ["0 16:00-17:00 daily", "1 16:00-17:00 run", "3 11:00-16:00 weekly"]
+}
+
 test "a rule that's a microsecond short doesn't slow down the time that it ignores" {
   rules = [rule("weekly", :weekly(8h + 1us), :unclaimed), rule("daily", :daily(8h))]
   expect claimed([shift(0, 0h, 24h)], rules) == ["0 8:00-24:00 daily"]
