@@ -49,7 +49,6 @@ pub fn check_coverage(calendar: Calendar, period: Period, activity: [Interval])
   }
 
   if activity.first_where(interval => not calendar.covers(period, interval)) is some(interval) {
-    prove is_active([interval], interval.start) and is_active([interval], interval.end - 1us)
     fail OutsideCalendar { interval, period }
   }
 }

@@ -99,6 +99,7 @@ internal proof fn reading_holds(
     :out_of_reach => not timeline.has_reached(inside)
   }
 
+  // The meter knows the latest short rest when the step starts, and no new one begins inside it.
   if meter.rule.threshold is :short_rest(_, _, _) {
     meter_finds_short_rest(meter, timeline, at.now)
     rest_over_activity(timeline, at.now.micros(), inside.now.micros())

@@ -110,6 +110,7 @@ internal proof fn only_counted_time_matters(
 
   claim if a.has_reached(at_a) { b.has_reached(at_b) }
 
+  // Going back a day at a time, both find the same day off, so their runs start together.
   if threshold is :run_of_days(_, run) | :consecutive_day(_, _, run) {
     same_last_day_off(a, b, at_a.day, a.run_limit(run, at_a), now)
   }
