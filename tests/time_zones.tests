@@ -77,13 +77,7 @@ test "dates that make no calendar are refused" {
   expect in_utc("9999-12-31", "9999-12-31", :monday) fails DatesError.out_of_range
 }
 
-fn refusal(first: Str, last: Str) -> Text? {
-  _ = in_utc(first, last, :monday) catch e { return "{e}" }
-  none
-}
-
 test "a refusal says what's wrong with the dates" {
-  expect refusal("2027-01-05", "2027-01-04") == "the calendar's last date is before its first"
-  expect refusal("9999-12-31", "9999-12-31")
-    == "the calendar's weeks don't fit in the years 0 to 9999"
+  expect "{DatesError.backward}" == "the calendar's last date is before its first"
+  expect "{DatesError.out_of_range}" == "the calendar's weeks don't fit in the years 0 to 9999"
 }
