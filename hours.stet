@@ -14,6 +14,7 @@ import ./src/local_calendar
 import ./src/policy as policies
 import ./src/report
 import ./src/stretches
+import ./src/windows
 
 pub type Interval = intervals.Interval
 pub type ActivityError = intervals.ActivityError
@@ -23,6 +24,8 @@ pub type Period = calendars.Period
 pub type OutsideCalendar = calendars.OutsideCalendar
 pub type Weekday = local_calendar.Weekday
 pub type DatesError = local_calendar.DatesError
+pub type InvalidSet = windows.InvalidSet
+pub type SetProblem = windows.SetProblem
 
 pub type Policy = policies.Policy
 pub type Rule = policies.Rule

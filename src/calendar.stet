@@ -1,11 +1,20 @@
-// Where days and weeks begin and end.
+// Where days, weeks and windows begin and end.
 
 import ./intervals { Interval, are_apart, is_active }
+import ./windows {
+  InvalidSet, are_in_order, can_form_set, has_just_the_nonempty, has_problem, put_in_order,
+}
 
 pub type Period = day | week
 
-pub type Calendar { pub readonly days: List<Moment>, pub readonly weeks: List<Moment> }
+pub type Calendar {
+  pub readonly days: List<Moment>,
+  pub readonly weeks: List<Moment>,
+  // The windows of each set, by its name.
+  pub readonly sets: Map<Text, List<Interval>> = Map(),
+}
   claim @days.is_sorted() and @weeks.is_sorted()
+  claim every _, set in @sets { are_in_order(set) }
 
 // Activity beyond the boundaries would otherwise pile up in one endless day or week.
 pub data OutsideCalendar { interval: Interval, period: Period }
@@ -29,8 +38,31 @@ pub fn Calendar.new(days: [Moment] = [], weeks: [Moment] = []) -> Calendar {
 
   claim every day in 1..result.days.size { result.days[day - 1] < result.days[day] }
   claim every week in 1..result.weeks.size { result.weeks[week - 1] < result.weeks[week] }
+  claim result.sets.is_empty()
 
   Calendar { days: in_order(days), weeks: in_order(weeks) }
+}
+
+// Adds a set of windows, such as holidays or nights, for rules to name. They may come in any order.
+// The set is taken to have every window that there is in the calendar's days.
+pub fn Calendar.add_set(edit self, name: Str, windows: [Interval]) fails InvalidSet {
+  claim succeeds == (not (old @sets).has(name) and can_form_set(windows))
+  claim if succeeds {
+    @sets.get(name) is some(kept) and has_just_the_nonempty(kept, windows)
+  }
+
+  claim if fails InvalidSet { name: named, problem } {
+    named == name
+      and if problem is :duplicate_name { @sets.has(name) } else { has_problem(windows, problem) }
+  }
+
+  // Nothing else changes.
+  claim @days == old @days and @weeks == old @weeks
+  claim every other: Text { other == name or @sets.get(other) == (old @sets).get(other) }
+  claim if fails { identical(self, old self) }
+
+  if @sets.has(name) { fail InvalidSet { name, problem: :duplicate_name } }
+  @sets[name] = put_in_order(name, windows)
 }
 
 // A repeated boundary would make a day with no time in it, which would end every run of days.

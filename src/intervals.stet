@@ -95,7 +95,9 @@ pub spec fn clash(activity: [Interval], first: Interval, second: Interval) -> Bo
   }
 }
 
-spec fn share_time(a: Interval, b: Interval) -> Bool { max(a.start, b.start) < min(a.end, b.end) }
+pub spec fn share_time(a: Interval, b: Interval) -> Bool {
+  max(a.start, b.start) < min(a.end, b.end)
+}
 
 pub spec fn is_active(activity: [Interval], moment: Moment) -> Bool {
   any interval in activity { interval.start <= moment < interval.end }
