@@ -1,5 +1,5 @@
-// Classifies every minute of activity under ranked daily, weekly, consecutive-day and short-rest
-// rules. Make a Policy and a Calendar, and pass them to `classify` with the activity.
+// Classifies every minute of activity under ranked daily, weekly, consecutive-day, short-rest and
+// window rules. Make a Policy and a Calendar, and pass them to `classify` with the activity.
 
 pub module
 
@@ -35,6 +35,7 @@ pub type RestPremium = policies.RestPremium
 pub type Counting = policies.Counting
 pub type InvalidRule = policies.InvalidRule
 pub type RuleProblem = policies.RuleProblem
+pub type MissingSet = policies.MissingSet
 
 pub type Report = report.Report
 pub type Stretch = stretches.Stretch
@@ -42,7 +43,7 @@ pub type Stretch = stretches.Stretch
 // Classifies the activity of one person or machine. The intervals may come in any order, and may
 // touch. Every rule starts from nothing, as if there had been no activity before them.
 pub fn classify(activity: [Interval], calendar: Calendar, policy: Policy) -> Report
-    fails ActivityError | OutsideCalendar {
+    fails ActivityError | MissingSet | OutsideCalendar {
   // Active time gets a class, and idle time doesn't. A Report's stretches never overlap.
   claim if succeeds {
     every moment: Moment {
@@ -73,15 +74,18 @@ pub fn classify(activity: [Interval], calendar: Calendar, policy: Policy) -> Rep
     every stretch in result.stretches { stretches.has_class_of_rule(stretch, policy) }
   }
 
-  // It refuses only activity that's backward, overlapping or outside the calendar.
+  // It refuses only a missing set, and activity that's backward, overlapping or outside the
+  // calendar.
+  spec has_every_set = policies.have_their_sets(policy.rules, calendar)
   claim succeeds
-    == (intervals.is_well_formed(activity) and every period: Period {
+    == (intervals.is_well_formed(activity) and has_every_set and every period: Period {
       if policies.is_needed(policy.rules, period) {
         calendars.is_covered(calendar, period, activity)
       }
     })
 
   claim (fails ActivityError) == not intervals.is_well_formed(activity)
+  claim (fails MissingSet) == (intervals.is_well_formed(activity) and not has_every_set)
 
   // What a refusal names is really at fault.
   claim if fails ActivityError.backward(interval) {
@@ -89,6 +93,11 @@ pub fn classify(activity: [Interval], calendar: Calendar, policy: Policy) -> Rep
   }
 
   claim if fails ActivityError.overlap(first, second) { intervals.clash(activity, first, second) }
+  claim if fails MissingSet { rule: name, set } {
+    not calendar.sets.has(set)
+      and any rule in policy.rules { rule.name == name and policies.names_set(rule, set) }
+  }
+
   claim if fails OutsideCalendar { interval, period } {
     policies.is_needed(policy.rules, period)
       and not calendars.is_covered(calendar, period, [interval])
@@ -100,6 +109,7 @@ pub fn classify(activity: [Interval], calendar: Calendar, policy: Policy) -> Rep
   claim terminates
 
   joined = intervals.join_touching(activity)
+  policies.check_sets(policy.rules, calendar)
   if policy.needs(:day) { calendars.check_coverage(calendar, :day, joined) }
   if policy.needs(:week) { calendars.check_coverage(calendar, :week, joined) }
   report.add_up(stretches.cut(joined, calendar, policy), policy.classes())

@@ -56,7 +56,7 @@ pub proof fn ignored_time_never_helps(
 }
 
 // Boundaries that a policy is said not to need can't change which rule gets any moment. So it's
-// safe to accept activity that they don't cover.
+// safe to accept activity that they don't cover. Nor can a set that no rule names.
 pub proof fn unneeded_boundaries_change_nothing(
   activity: [Interval],
   calendar: Calendar,

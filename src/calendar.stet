@@ -2,7 +2,8 @@
 
 import ./intervals { Interval, are_apart, is_active }
 import ./windows {
-  InvalidSet, are_in_order, can_form_set, has_just_the_nonempty, has_problem, put_in_order,
+  InvalidSet, are_in_order, can_form_set, current_or_next, has_just_the_nonempty, has_problem,
+  put_in_order,
 }
 
 pub type Period = day | week
@@ -112,6 +113,24 @@ internal fn Calendar.next_boundary(self, now: Moment, limit: Moment) -> Moment {
   min(limit, min(day_end, week_end))
 }
 
+// Returns the window of a set that `now` is in.
+internal fn Calendar.window_at(self, set: Text, now: Moment) -> Interval? {
+  claim result == @window_around(set, now)
+
+  window = try current_or_next(try @sets.get(set), now)
+  if window.start <= now { window } else { none }
+}
+
+// Returns when a window of a set next starts or ends after `now`, or `limit` if that comes sooner.
+internal fn Calendar.next_edge(self, set: Text, now: Moment, limit: Moment) -> Moment {
+  claim if now < limit { now < result <= limit }
+  claim @has_no_edge(set, now, result)
+
+  windows = @sets.get(set) else return limit
+  window = current_or_next(windows, now) else return limit
+  min(limit, if window.start <= now { window.end } else { window.start })
+}
+
 fn period_number(boundaries: [Moment], now: Moment) -> Size {
   proved require boundaries.is_sorted()
   claim has_passed(boundaries, result, now)
@@ -147,4 +166,19 @@ internal spec fn Calendar.lasts_until(self, at: Position, end: Moment) -> Bool {
 // There's some time from `at` to `end`, and no boundary falls inside it.
 internal spec fn Calendar.is_step(self, at: Position, end: Moment) -> Bool {
   @locates(at) and at.now < end and @lasts_until(at, end)
+}
+
+internal spec fn Calendar.window_around(self, set: Text, moment: Moment) -> Interval? {
+  opaque
+
+  claim if result is some(window) { window.start <= moment < window.end }
+
+  (try @sets.get(set)).first_where(window => window.start <= moment < window.end)
+}
+
+// The time from `start` to `end` is all in one window of the set, or all outside them.
+internal spec fn Calendar.has_no_edge(self, set: Text, start: Moment, end: Moment) -> Bool {
+  every moment: Moment {
+    if start <= moment < end { @window_around(set, moment) == @window_around(set, start) }
+  }
 }

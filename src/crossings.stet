@@ -3,7 +3,7 @@
 
 import ./calendar { Calendar, Position }
 import ./meter { Meter, gap_keeps_step, reading_holds, record_keeps_step }
-import ./policy { Policy, Rule, is_told_to_ignore }
+import ./policy { Policy, Rule, is_told_to_ignore, sees_no_edge }
 import ./stretches { Stretch, are_in_order }
 import ./timeline { Timeline, goes_to }
 
@@ -101,10 +101,11 @@ internal spec fn suits(
   meter: Meter,
   rules: [Rule],
   rank: Int,
+  calendar: Calendar,
   at: Position,
 ) -> Bool {
   length = stretch.end - at.now
-  match meter.reading(at) {
+  sees_no_edge(meter.rule, calendar, at.now, stretch.end) and match meter.reading(calendar, at) {
     :reached => ranks_at_least(stretch.rule, rules, rank)
     :reached_for(left) => ranks_at_least(stretch.rule, rules, rank) and length <= left
     :short_by(left) => stretch.rule != meter.rule.name
@@ -138,9 +139,9 @@ internal proof fn stays_on_track(
     at.now == stretch.start,
     adds_label(before, after, stretch)
   require is_on_track(were, before, calendar, policy, at.now), meters.size == were.size
-  require every rank, was in were { suits(stretch, was, policy.rules, rank, at) }
+  require every rank, was in were { suits(stretch, was, policy.rules, rank, calendar, at) }
   require every rank, was in were {
-    meters[rank].has_recorded(was, at, stretch.end, stretch.rule)
+    meters[rank].has_recorded(was, calendar, at, stretch.end, stretch.rule)
   }
 
   claim is_on_track(meters, after, calendar, policy, stretch.end)
@@ -187,8 +188,8 @@ proof fn step_is_followed(
     }
   }
 
-  require suits(stretch, was, rules, rank, at),
-    meter.has_recorded(was, at, stretch.end, stretch.rule)
+  require suits(stretch, was, rules, rank, timeline.calendar, at),
+    meter.has_recorded(was, timeline.calendar, at, stretch.end, stretch.rule)
   claim is_followed(meter, timeline, rules, rank, stretch.end)
 
   record_keeps_step(was, meter, timeline, at, stretch.end, stretch.rule)

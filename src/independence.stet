@@ -3,7 +3,7 @@
 import ./calendar { Calendar }
 import ./crossings { is_obeyed, obey_rules, ranks_at_least }
 import ./intervals { Interval, is_active }
-import ./policy { Policy, Rule, is_in_range, is_needed, is_told_to_ignore }
+import ./policy { Policy, Rule, is_in_range, is_needed, is_told_to_ignore, names_set }
 import ./stretches { Stretch, has_class_of_rule, is_classified }
 import ./timeline { Timeline, goes_to, only_counted_time_matters, start_of_time }
 
@@ -50,7 +50,16 @@ pub proof fn rule_keeps_its_time(
 
 pub spec fn agree_where_needed(a: Calendar, b: Calendar, rules: [Rule]) -> Bool {
   (if is_needed(rules, :day) { a.days == b.days })
-    and if is_needed(rules, :week) { a.weeks == b.weeks }
+    and (if is_needed(rules, :week) { a.weeks == b.weeks })
+    and agree_on_named_sets(a, b, rules)
+}
+
+pub spec fn agree_on_named_sets(a: Calendar, b: Calendar, rules: [Rule]) -> Bool {
+  every rule in rules {
+    every set: Text {
+      if names_set(rule, set) { a.sets.get(set) == b.sets.get(set) }
+    }
+  }
 }
 
 // There's only one way to obey the rules, since the time before each moment decides who gets it.

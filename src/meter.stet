@@ -5,7 +5,7 @@
 
 part proofs/meter
 
-import ./calendar { Position }
+import ./calendar { Calendar, Position }
 import ./policy { RestPremium, Rule, Run, is_in_range, is_told_to_ignore }
 import ./timeline {
   Timeline, carries_over, progress_after_step, rest_over_activity, run_lasts, start_of_time,
@@ -28,42 +28,53 @@ internal type Meter {
 }
   claim @time >= 0s
 
-// A reading holds until the next boundary or gap in the activity, at most.
+// A reading holds until the next boundary, edge of a window or gap in the activity, at most.
 internal type Reading = reached | reached_for(Duration) | short_by(Duration) | out_of_reach
 
 internal fn Reading.is_reached(self) -> Bool { self is :reached | :reached_for(_) }
 
 internal fn Meter.new(rule: Rule) -> Meter { Meter { rule } }
 
-internal fn Meter.reading(self, at: Position) -> Reading {
+internal fn Meter.reading(self, calendar: Calendar, at: Position) -> Reading {
   claim if result is :reached_for(left) | :short_by(left) { left > 0s }
 
   match @rule.threshold {
-    :daily(after) | :weekly(after) | :run_of_days(after, _) => @time_reading(after, at)
+    :daily(after) | :weekly(after) | :run_of_days(after, _) => @time_reading(after, calendar, at)
     :consecutive_day(day, after, run) => {
       day_of_run = at.day - @first_day_of_run(run, at) + 1
-      if day_of_run >= day { @time_reading(after, at) } else { :out_of_reach }
+      if day_of_run >= day { @time_reading(after, calendar, at) } else { :out_of_reach }
     }
     :short_rest(minimum, _, applies) => @rest_reading(minimum, applies, at.now)
+    :in_window(set, after) => {
+      is_inside = calendar.window_at(set, at.now) is not none
+      if is_inside { @time_reading(after, calendar, at) } else { :out_of_reach }
+    }
   }
 }
 
-// Takes in a stretch of activity from `at` to `end`, which crosses no boundary.
-internal fn Meter.record(edit self, at: Position, end: Moment, claimant: Text?) {
+// Takes in a stretch of activity from `at` to `end`, which crosses no boundary, and no edge of the
+// rule's windows.
+internal fn Meter.record(
+  edit self,
+  calendar: Calendar,
+  at: Position,
+  end: Moment,
+  claimant: Text?,
+) {
   proved require at.now <= end
 
   // Time that the rule is told to ignore leaves no trace.
   claim if is_told_to_ignore(@rule, claimant) { self == old self }
-  claim @has_recorded(old self, at, end, claimant)
+  claim @has_recorded(old self, calendar, at, end, claimant)
 
   if not @rule.counts_time_of(claimant) { return }
   match @rule.threshold {
     :consecutive_day(_, _, run) => @run_began = @first_day_of_run(run, at)
     :short_rest(minimum, _, _) => @short_rest_began = @start_of_short_rest(minimum, at.now)
-    :daily(_) | :weekly(_) | :run_of_days(_, _) => {}
+    :daily(_) | :weekly(_) | :run_of_days(_, _) | :in_window(_, _) => {}
   }
 
-  @time = @time_counted(at) + (end - at.now)
+  @time = @time_counted(calendar, at) + (end - at.now)
   @latest = LatestCounted { day: at.day, week: at.week, end }
   @has_shift_ended = false
 }
@@ -78,12 +89,12 @@ internal fn Meter.record_gap(edit self, gap: Duration) {
   }
 }
 
-fn Meter.time_reading(self, after: Duration, at: Position) -> Reading {
-  counted = @time_counted(at)
+fn Meter.time_reading(self, after: Duration, calendar: Calendar, at: Position) -> Reading {
+  counted = @time_counted(calendar, at)
   if counted >= after { :reached } else { :short_by(after - counted) }
 }
 
-fn Meter.time_counted(self, at: Position) -> Duration {
+fn Meter.time_counted(self, calendar: Calendar, at: Position) -> Duration {
   latest = @latest else return 0s
   still_applies = match @rule.threshold {
     :daily(_) => at.day == latest.day
@@ -91,6 +102,8 @@ fn Meter.time_counted(self, at: Position) -> Duration {
     :run_of_days(_, run) => is_same_run(run, latest, at)
     :consecutive_day(_, _, run) => at.day == latest.day and is_same_run(run, latest, at)
     :short_rest(_, _, _) => false
+    :in_window(set, _) =>
+      calendar.window_at(set, at.now) is some(window) and window.start < latest.end
   }
 
   if still_applies { @time } else { 0s }
@@ -123,6 +136,7 @@ fn Meter.start_of_short_rest(self, minimum: Duration, now: Moment) -> Moment? {
 internal spec fn Meter.has_recorded(
   self,
   was: Meter,
+  calendar: Calendar,
   at: Position,
   end: Moment,
   claimant: Text?,
@@ -134,14 +148,20 @@ internal spec fn Meter.has_recorded(
     and (if @rule.threshold is :short_rest(minimum, _, _) {
       @short_rest_began == was.start_of_short_rest(minimum, at.now)
     })
-    and @has_added_time(was, at, end)
+    and @has_added_time(was, calendar, at, end)
 }
 
-spec fn Meter.has_added_time(self, was: Meter, at: Position, end: Moment) -> Bool {
+spec fn Meter.has_added_time(
+  self,
+  was: Meter,
+  calendar: Calendar,
+  at: Position,
+  end: Moment,
+) -> Bool {
   every later: Position {
-    (@time_counted(later)
-        == if carries_over(@rule.threshold, at, later) {
-          was.time_counted(at) + (end - at.now)
+    (@time_counted(calendar, later)
+        == if carries_over(@rule.threshold, calendar, at, end, later) {
+          was.time_counted(calendar, at) + (end - at.now)
         } else {
           0s
         })

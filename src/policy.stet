@@ -1,6 +1,6 @@
 // The ranked rules that a user supplies.
 
-import ./calendar { Period }
+import ./calendar { Calendar, Period }
 
 // What has to happen before a rule can claim time. Only the time that the rule counts goes toward
 // it.
@@ -16,6 +16,9 @@ pub type Threshold =
   // A shift that starts less than `minimum` after the one before it ended. A gap in the activity
   // ends a shift only if it's longer than `longest_break`.
   | short_rest(minimum: Duration, longest_break: Duration, applies: RestPremium)
+  // This much time in one window of the calendar's set with this name. Zero means all of the
+  // window.
+  | in_window(set: Text, after: Duration)
 
 // How much of a shift a short rest claims.
 pub type RestPremium =
@@ -53,6 +56,19 @@ pub spec fn is_told_to_ignore(rule: Rule, claimant: Text?) -> Bool {
     and (rule.counts is :unclaimed or (rule.counts is :all_except(names) and names.has(other)))
 }
 
+// Returns the first edge after `now` of a window in a set that the rule names, or `limit` if that
+// comes sooner.
+internal fn Rule.next_edge(self, calendar: Calendar, now: Moment, limit: Moment) -> Moment {
+  proved require now < limit
+  claim now < result <= limit and sees_no_edge(self, calendar, now, result)
+
+  if @threshold is :in_window(set, _) { calendar.next_edge(set, now, limit) } else { limit }
+}
+
+internal spec fn sees_no_edge(rule: Rule, calendar: Calendar, start: Moment, end: Moment) -> Bool {
+  if rule.threshold is :in_window(set, _) { calendar.has_no_edge(set, start, end) }
+}
+
 pub type Policy { pub readonly rules: List<Rule>, pub readonly base_class: Text }
   claim have_different_names(@rules)
   claim every rule in @rules { is_in_range(rule.threshold) }
@@ -65,7 +81,7 @@ pub spec fn have_different_names(rules: [Rule]) -> Bool {
 
 pub spec fn is_in_range(threshold: Threshold) -> Bool {
   match threshold {
-    :daily(after) | :weekly(after) | :run_of_days(after, _) => after >= 0s
+    :daily(after) | :weekly(after) | :run_of_days(after, _) | :in_window(_, after) => after >= 0s
     :consecutive_day(day, after, _) => day >= 1 and after >= 0s
     :short_rest(minimum, longest_break, _) => 0s <= longest_break < minimum
   }
@@ -134,12 +150,13 @@ pub fn Policy.classes(self) -> List<Text> {
   classes
 }
 
-// Whether some rule needs the calendar to have boundaries for this period.
+// Whether some rule needs the calendar to have boundaries for this period. A set is only known to
+// be complete for the calendar's days, so a rule that names one needs those.
 pub fn Policy.needs(self, period: Period) -> Bool {
   claim result == is_needed(@rules, period)
 
   @rules.any(rule => match rule.threshold {
-    :daily(_) => period == :day
+    :daily(_) | :in_window(_, _) => period == :day
     :weekly(_) => period == :week
     :run_of_days(_, run) | :consecutive_day(_, _, run) => period == :day or run == :within_week
     :short_rest(_, _, _) => false
@@ -147,7 +164,9 @@ pub fn Policy.needs(self, period: Period) -> Bool {
 }
 
 pub spec fn is_needed(rules: [Rule], period: Period) -> Bool {
-  any rule in rules { depends_on(rule.threshold, period) }
+  any rule in rules {
+    depends_on(rule.threshold, period) or (period == :day and rule.threshold is :in_window(_, _))
+  }
 }
 
 pub spec fn depends_on(threshold: Threshold, period: Period) -> Bool {
@@ -156,6 +175,40 @@ pub spec fn depends_on(threshold: Threshold, period: Period) -> Bool {
     :week =>
       threshold is :weekly(_) | :run_of_days(_, :within_week) | :consecutive_day(_, _, :within_week)
   }
+}
+
+// A misspelled set would otherwise look like one with no windows.
+pub data MissingSet { rule: Text, set: Text }
+
+pub MissingSet is Shown {
+  fn text(self) -> Text {
+    "the rule \"{@rule}\" names the set \"{@set}\", which the calendar doesn't have"
+  }
+}
+
+pub fn check_sets(rules: [Rule], calendar: Calendar) fails MissingSet {
+  claim succeeds == have_their_sets(rules, calendar)
+  claim if fails MissingSet { rule: name, set } {
+    not calendar.sets.has(set) and any rule in rules { rule.name == name and names_set(rule, set) }
+  }
+
+  for rule in rules {
+    if rule.threshold is :in_window(set, _) and not calendar.sets.has(set) {
+      fail MissingSet { rule: rule.name, set }
+    }
+  }
+}
+
+pub spec fn have_their_sets(rules: [Rule], calendar: Calendar) -> Bool {
+  every rule in rules {
+    every set: Text {
+      if names_set(rule, set) { calendar.sets.has(set) }
+    }
+  }
+}
+
+pub spec fn names_set(rule: Rule, set: Text) -> Bool {
+  rule.threshold is :in_window(named, _) and named == set
 }
 
 fn naming_problem(rule: Rule, rules: [Rule]) -> RuleProblem? {
@@ -179,6 +232,7 @@ fn threshold_problem(threshold: Threshold) -> RuleProblem? {
     :daily(after)
       | :weekly(after)
       | :run_of_days(after, _)
-      | :consecutive_day(_, after, _) => if after < 0s { :negative_duration } else { none }
+      | :consecutive_day(_, after, _)
+      | :in_window(_, after) => if after < 0s { :negative_duration } else { none }
   }
 }

@@ -42,6 +42,7 @@ test "a negative duration is refused" {
     :weekly(-1m),
     :run_of_days(-1m, :within_week),
     :consecutive_day(7, -1m, :within_week),
+    :in_window("nights", -1us),
   )
   expect problem_with([Rule { ..daily(), threshold }]) == `the rule "daily" has a negative duration`
 }

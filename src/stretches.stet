@@ -86,31 +86,39 @@ fn cut_interval(
     decreases interval.end.micros() - now.micros()
 
     at = calendar.position(now)
-    stretch = next_stretch(meters, at, calendar.next_boundary(now, interval.end), policy)
+    stretch = next_stretch(meters, calendar, at, calendar.next_boundary(now, interval.end), policy)
     spec were = meters
     spec before = stretches
-    for edit meter in meters { meter.record(at, stretch.end, stretch.rule) }
+    for edit meter in meters { meter.record(calendar, at, stretch.end, stretch.rule) }
     now = stretch.end
     add_stretch(edit stretches, stretch)
     proof stays_on_track(were, meters, before, stretches, stretch, calendar, policy, at)
   }
 }
 
-// Returns the stretch that starts at `at`, and ends at `limit` or the first crossing before it.
-fn next_stretch(meters: [Meter], at: Position, limit: Moment, policy: Policy) -> Stretch {
+// Returns the stretch that starts at `at`, and ends at `limit` or the first crossing or edge of a
+// window before it.
+fn next_stretch(
+  meters: [Meter],
+  calendar: Calendar,
+  at: Position,
+  limit: Moment,
+  policy: Policy,
+) -> Stretch {
   proved require at.now < limit and are_for(meters, policy)
   claim has_class_of_rule(result, policy)
-  claim every rank, meter in meters { suits(result, meter, policy.rules, rank, at) }
+  claim every rank, meter in meters { suits(result, meter, policy.rules, rank, calendar, at) }
   claim result.start == at.now and at.now < result.end <= limit
 
   var stretch = Stretch { start: at.now, end: limit, class: policy.base_class, rule: none }
-  if meters.first_where(meter => meter.reading(at).is_reached()) is some(winner) {
+  if meters.first_where(meter => meter.reading(calendar, at).is_reached()) is some(winner) {
     stretch.class = winner.rule.class
     stretch.rule = winner.rule.name
   }
 
   for meter in meters {
-    match meter.reading(at) {
+    stretch.end = meter.rule.next_edge(calendar, at.now, stretch.end)
+    match meter.reading(calendar, at) {
       // A rule that ignores this stretch stays just as short, so stopping for it would crawl.
       :short_by(left) => if meter.rule.counts_time_of(stretch.rule) {
         stretch.end = min(stretch.end, at.now + left)

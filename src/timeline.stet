@@ -7,7 +7,7 @@
 part proofs/timeline, proofs/rests
 
 import ./calendar { Calendar, Position }
-import ./policy { Rule, Run, Threshold, depends_on, is_in_range, is_told_to_ignore }
+import ./policy { Rule, Run, Threshold, depends_on, is_in_range, is_told_to_ignore, sees_no_edge }
 import ./stretches { Stretch }
 
 // The stretches, as one rule sees them.
@@ -25,6 +25,8 @@ internal spec fn Timeline.has_reached(self, at: Position) -> Bool {
       @follows_short_rest(began, at.now.micros())
         and (applies == :whole_shift or at.now.micros() < began + minimum.micros())
     }
+    :in_window(set, after) =>
+      @calendar.window_around(set, at.now) is not none and @progress(at) >= after.micros()
   }
 }
 
@@ -40,6 +42,7 @@ spec fn Timeline.count_start(self, at: Position) -> Int {
     :run_of_days(_, run) => max(@run_limit(run, at), @day_start(@first_day_of_run(run, at)))
     :consecutive_day(_, _, run) => max(@run_limit(run, at), @day_start(at.day))
     :short_rest(_, _, _) => at.now.micros()
+    :in_window(set, _) => (@calendar.window_around(set, at.now)?.start else at.now).micros()
   }
 }
 

@@ -49,6 +49,14 @@ pub fn put_in_order(name: Str, windows: [Interval]) -> List<Interval> fails Inva
   kept
 }
 
+// Returns the window that `now` is in, or else the next one to start.
+pub fn current_or_next(windows: [Interval], now: Moment) -> Interval? {
+  proved require are_in_order(windows)
+  claim result == windows.first_where(window => now < window.end)
+
+  windows.get(windows.partition_point(window => window.end <= now))
+}
+
 // None is backward, and any two that share time are the same.
 pub spec fn can_form_set(windows: [Interval]) -> Bool {
   every window in windows {

@@ -10,15 +10,18 @@ const periods_needed: List<(Threshold, List<Period>)> = [
   (:consecutive_day(7, 0h, :within_week), [:day, :week]),
   (:short_rest(10h, 1h, :until_rested), []),
   (:short_rest(10h, 1h, :whole_shift), []),
+  (:in_window("nights", 0h), [:day]),
 ]
 
 test "activity a microsecond past the days or the weeks is refused only if a rule needs them" {
   (threshold, needed) = each(periods_needed)
   short = each(Period.all)
-  calendar = Calendar.new(days: [at(0), if short == :day { at(1) - 1us } else { at(1) }], weeks: [
-    at(0),
-    if short == :week { at(1) - 1us } else { at(1) },
-  ])
+  var calendar = Calendar.new(
+    days: [at(0), if short == :day { at(1) - 1us } else { at(1) }],
+    weeks: [at(0), if short == :week { at(1) - 1us } else { at(1) }],
+  )
+
+  calendar.add_set("nights", [])
 
   // The rule's rank makes no difference.
   var rules: List<hours.Rule> = [rule("rest", :short_rest(10h, 1h, :whole_shift))]

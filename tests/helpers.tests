@@ -17,6 +17,12 @@ pub fn three_weeks() -> Calendar {
   Calendar.new(days: List.filled_by(22, day => at(day)), weeks: [at(0), at(7), at(14), at(21)])
 }
 
+pub fn three_weeks_with(set: Str, windows: [Interval]) -> Calendar {
+  var calendar = three_weeks()
+  calendar.add_set(set, windows)
+  calendar
+}
+
 pub fn rule(name: Str, threshold: Threshold, counts: Counting = :all) -> Rule {
   Rule { name, class: "premium", threshold, counts }
 }

@@ -4,7 +4,18 @@
 import hours { RestPremium, Rule, Run }
 
 // One unit of time, such as a minute or a microsecond.
-pub data Tick { is_active: Bool, day: Int, week: Int, claimant: Text? = none }
+pub data Tick {
+  is_active: Bool,
+  day: Int,
+  week: Int,
+  // For each of `set_names`, the number of the window that the tick is in.
+  windows: [Int?; 3] = [none, none, none],
+  claimant: Text? = none,
+}
+
+pub const set_names: List<Text> = ["nights", "weekends", "holidays"]
+
+fn Tick.window(self, set: Text) -> Int? { @windows[set_names.find(set) else panic("not a set")] }
 
 // Returns the same ticks, with their claimants filled in.
 pub fn classify_slowly(ticks: [Tick], rules: [Rule], unit: Duration) -> List<Tick> {
@@ -37,6 +48,8 @@ fn has_reached(rule: Rule, past: [Tick], now: Tick, unit: Duration) -> Bool {
     }
     :short_rest(minimum, longest_break, applies) =>
       is_short_of_rest(rule, past, minimum, longest_break, applies, unit)
+    :in_window(set, after) => now.window(set) is some(window)
+      and past.count(then => then.window(set) == window and counts(rule, then)) * unit >= after
   }
 }
 

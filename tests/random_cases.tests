@@ -55,6 +55,39 @@ fn random_rules(unit: Duration, edit rng: random.Rng) -> List<Rule> {
   })
 }
 
+// A window may touch the one before it. Its number is that of its first tick.
+fn add_random_windows(edit ticks: List<Tick>, edit rng: random.Rng) {
+  for set in 0..model.set_names.size {
+    length = 2 + rng.below(20)
+    var window: Int? = none
+    for index, edit tick in ticks {
+      if index == 0 or rng.below(length) == 0 {
+        window = if rng.below(3) > 0 { index } else { none }
+      }
+
+      tick.windows[set] = window
+    }
+  }
+}
+
+fn random_set(edit rng: random.Rng) -> Text { model.set_names[rng.below(model.set_names.size)] }
+
+type Mix = without_windows | with_windows
+
+fn random_case(mix: Mix, unit: Duration, edit rng: random.Rng) -> (List<Tick>, List<Rule>) {
+  var ticks = random_ticks(edit rng), rules = random_rules(unit, edit rng)
+  if mix == :with_windows {
+    add_random_windows(edit ticks, edit rng)
+    for edit rule in rules {
+      if rng.below(3) == 0 {
+        rule.threshold = :in_window(random_set(edit rng), rng.below(5) * unit)
+      }
+    }
+  }
+
+  (ticks, rules)
+}
+
 fn start_of(tick: Int, unit: Duration) -> Moment { Moment.epoch() + tick * unit }
 
 fn boundaries(ticks: [Tick], unit: Duration, period_of: fn(Tick) -> Int) -> List<Moment> {
@@ -64,6 +97,26 @@ fn boundaries(ticks: [Tick], unit: Duration, period_of: fn(Tick) -> Int) -> List
   }
 
   found
+}
+
+fn calendar_of(ticks: [Tick], unit: Duration) -> Calendar {
+  days = boundaries(ticks, unit, tick => tick.day)
+  weeks = boundaries(ticks, unit, tick => tick.week)
+  var calendar = Calendar.new(days, weeks)
+  for set, name in model.set_names {
+    var windows = List<Interval>()
+    for spell in ticks.chunks_by(tick => tick.windows[set]) {
+      first = spell[0].windows[set] else continue
+      windows.push(Interval {
+        start: start_of(first, unit),
+        end: start_of(first + spell.size, unit),
+      })
+    }
+
+    calendar.add_set(name, windows)
+  }
+
+  calendar
 }
 
 // The active time, split at random points and shuffled.
@@ -83,9 +136,7 @@ fn random_pieces(ticks: [Tick], unit: Duration, edit rng: random.Rng) -> List<In
 }
 
 fn classify(ticks: [Tick], rules: [Rule], unit: Duration, edit rng: random.Rng) -> Report {
-  days = boundaries(ticks, unit, tick => tick.day)
-  weeks = boundaries(ticks, unit, tick => tick.week)
-  hours.classify(random_pieces(ticks, unit, edit rng), Calendar.new(days, weeks), Policy.new(rules))
+  hours.classify(random_pieces(ticks, unit, edit rng), calendar_of(ticks, unit), Policy.new(rules))
 }
 
 // The rule of each stretch that has this tick in it.
@@ -118,7 +169,7 @@ fn expect_agreement(report: Report, expected: [Tick], rules: [Rule], unit: Durat
 test "every tick and every total agrees with the model" {
   unit = each(units)
   var rng = random.new(each(0..case_count))
-  (ticks, rules) = (random_ticks(edit rng), random_rules(unit, edit rng))
+  (ticks, rules) = random_case(each(Mix.all), unit, edit rng)
   report = classify(ticks, rules, unit, edit rng)
   expect_agreement(report, model.classify_slowly(ticks, rules, unit), rules, unit)
 }
@@ -126,7 +177,7 @@ test "every tick and every total agrees with the model" {
 test "a period keeps just its own ticks, as the model classified them" {
   unit = each(units)
   var rng = random.new(each(0..case_count))
-  (ticks, rules) = (random_ticks(edit rng), random_rules(unit, edit rng))
+  (ticks, rules) = random_case(each(Mix.all), unit, edit rng)
   report = classify(ticks, rules, unit, edit rng)
 
   // The period may be empty, or reach past either end of the activity.
@@ -144,7 +195,7 @@ test "a period keeps just its own ticks, as the model classified them" {
 test "it makes no difference how the activity is split or ordered" {
   unit = each(units)
   var rng = random.new(each(0..case_count))
-  (ticks, rules) = (random_ticks(edit rng), random_rules(unit, edit rng))
+  (ticks, rules) = random_case(each(Mix.all), unit, edit rng)
   report = classify(ticks, rules, unit, edit rng)
   expect report == classify(ticks, rules, unit, edit rng)
   for index in 1..report.stretches.size {
@@ -156,7 +207,7 @@ test "it makes no difference how the activity is split or ordered" {
 test "a rule would still claim its ticks if the ones that it ignores had never been worked" {
   unit = each(units)
   var rng = random.new(each(0..case_count))
-  (ticks, rules) = (random_ticks(edit rng), random_rules(unit, edit rng))
+  (ticks, rules) = random_case(each(Mix.all), unit, edit rng)
   report = classify(ticks, rules, unit, edit rng)
   var labeled = copy ticks
   for index, edit tick in labeled {

@@ -18,7 +18,7 @@ internal spec fn Meter.is_in_step(self, timeline: Timeline, now: Moment) -> Bool
 }
 
 spec fn Meter.shows_progress(self, timeline: Timeline, at: Position) -> Bool {
-  @time_counted(at).micros() == timeline.progress(at)
+  @time_counted(timeline.calendar, at).micros() == timeline.progress(at)
     and if @rule.threshold is :consecutive_day(_, _, run) {
       @first_day_of_run(run, at) == timeline.first_day_of_run(run, at)
     }
@@ -51,7 +51,7 @@ internal proof fn record_keeps_step(
   claimant: Text?,
 ) {
   require was.is_in_step(timeline, at.now), timeline.has_step(at, end, claimant)
-  require meter.has_recorded(was, at, end, claimant)
+  require meter.has_recorded(was, timeline.calendar, at, end, claimant)
   claim meter.is_in_step(timeline, end)
 
   if not is_told_to_ignore(was.rule, claimant) {
@@ -92,7 +92,7 @@ internal proof fn reading_holds(
   require timeline.calendar.locates(inside), at.now <= inside.now < end
 
   is_ignored = is_told_to_ignore(meter.rule, claimant)
-  claim match meter.reading(at) {
+  claim match meter.reading(timeline.calendar, at) {
     :reached => is_ignored or timeline.has_reached(inside)
     :reached_for(left) => is_ignored or left < end - at.now or timeline.has_reached(inside)
     :short_by(left) => (not is_ignored and left < end - at.now) or not timeline.has_reached(inside)

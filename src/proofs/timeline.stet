@@ -6,10 +6,11 @@ internal spec fn Timeline.counts_all(self, from: Int, to: Int) -> Bool {
   every time in from..to { @counts(time) }
 }
 
-// From `at` to `end` there's no boundary, and there's activity that went to `claimant`.
+// From `at` to `end` there's no boundary or edge, and there's activity that went to `claimant`.
 internal spec fn Timeline.has_step(self, at: Position, end: Moment, claimant: Text?) -> Bool {
   (from, to) = (at.now.micros(), end.micros())
   @calendar.is_step(at, end)
+    and sees_no_edge(@rule, @calendar, at.now, end)
     and (every time in from..to { @is_active(time) })
     and if is_told_to_ignore(@rule, claimant) {
       @counts_none(from, to)
@@ -46,10 +47,11 @@ internal proof fn progress_after_step(
   later: Position,
 ) {
   require timeline.calendar.is_step(at, end), timeline.calendar.locates(later), end <= later.now
+  require sees_no_edge(timeline.rule, timeline.calendar, at.now, end)
   require timeline.counts_all(at.now.micros(), end.micros())
   require timeline.counts_none(end.micros(), later.now.micros())
   claim timeline.progress(later)
-    == if carries_over(timeline.rule.threshold, at, later) {
+    == if carries_over(timeline.rule.threshold, timeline.calendar, at, end, later) {
       timeline.progress(at) + end.micros() - at.now.micros()
     } else {
       0
@@ -66,14 +68,22 @@ internal proof fn progress_after_step(
   count_goes_on(timeline, timeline.count_start(at), at.now.micros(), end.micros())
 }
 
-// Whether progress at `at` still stands at `later`, if no day in between has counted time.
-internal spec fn carries_over(threshold: Threshold, at: Position, later: Position) -> Bool {
+// Whether progress from `at` to `end` still stands at `later`, if nothing is counted in between.
+internal spec fn carries_over(
+  threshold: Threshold,
+  calendar: Calendar,
+  at: Position,
+  end: Moment,
+  later: Position,
+) -> Bool {
   match threshold {
     :daily(_) => later.day == at.day
     :weekly(_) => later.week == at.week
     :run_of_days(_, run) => run_lasts(run, at, later)
     :consecutive_day(_, _, run) => later.day == at.day and run_lasts(run, at, later)
     :short_rest(_, _, _) => false
+    :in_window(set, _) =>
+      calendar.window_around(set, later.now) is some(window) and window.start < end
   }
 }
 
@@ -103,6 +113,10 @@ internal proof fn only_counted_time_matters(
   require a.calendar.locates(at_a), b.calendar.locates(at_b)
   require if depends_on(threshold, :day) { a.calendar.days == b.calendar.days }
   require if depends_on(threshold, :week) { a.calendar.weeks == b.calendar.weeks }
+  require if threshold is :in_window(set, _) {
+    a.calendar.window_around(set, at_a.now) == b.calendar.window_around(set, at_a.now)
+  }
+
   require count_alike(a, b, now)
   require every time: Int {
     if time < now and b.is_active(time) { a.is_active(time) }
