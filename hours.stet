@@ -33,6 +33,7 @@ pub type Threshold = policies.Threshold
 pub type Run = policies.Run
 pub type RestPremium = policies.RestPremium
 pub type Counting = policies.Counting
+pub type Confinement = policies.Confinement
 pub type InvalidRule = policies.InvalidRule
 pub type RuleProblem = policies.RuleProblem
 pub type MissingSet = policies.MissingSet
@@ -64,8 +65,8 @@ pub fn classify(activity: [Interval], calendar: Calendar, policy: Policy) -> Rep
     }
   }
 
-  // Every rule takes over exactly at its threshold, unless a higher rule has the time, and what
-  // it's told to ignore doesn't go toward that threshold.
+  // Every rule takes over exactly at its threshold, unless a higher rule has the time or its
+  // confinement bars it, and what it's told to ignore doesn't go toward that threshold.
   claim if succeeds {
     crossings.obey_rules(result.stretches, calendar, policy.rules)
   }

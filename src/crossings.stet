@@ -3,7 +3,7 @@
 
 import ./calendar { Calendar, Position }
 import ./meter { Meter, gap_keeps_step, reading_holds, record_keeps_step }
-import ./policy { Policy, Rule, is_told_to_ignore, sees_no_edge }
+import ./policy { Policy, Rule, is_barred, is_told_to_ignore, sees_no_edge }
 import ./stretches { Stretch, are_in_order }
 import ./timeline { Timeline, goes_to }
 
@@ -17,12 +17,12 @@ pub spec fn obey_rules(stretches: [Stretch], calendar: Calendar, rules: [Rule]) 
   }
 }
 
-// While a rule's threshold is reached, the time goes to it or to a rule above it. Otherwise it gets
-// none.
+// While a rule's threshold is reached and its confinement allows it, the time goes to it or to a
+// rule above it. Otherwise it gets none.
 internal spec fn is_obeyed(timeline: Timeline, rules: [Rule], rank: Int, at: Position) -> Bool {
   every claimant: Text? {
     if goes_to(timeline.stretches, at.now.micros(), claimant) {
-      if timeline.has_reached(at) {
+      if timeline.has_reached(at) and not is_barred(timeline.rule, timeline.calendar, at.now) {
         ranks_at_least(claimant, rules, rank)
       } else {
         claimant != timeline.rule.name
@@ -105,9 +105,15 @@ internal spec fn suits(
   at: Position,
 ) -> Bool {
   length = stretch.end - at.now
+  suits_reached_rule = if is_barred(meter.rule, calendar, at.now) {
+    stretch.rule != meter.rule.name
+  } else {
+    ranks_at_least(stretch.rule, rules, rank)
+  }
+
   sees_no_edge(meter.rule, calendar, at.now, stretch.end) and match meter.reading(calendar, at) {
-    :reached => ranks_at_least(stretch.rule, rules, rank)
-    :reached_for(left) => ranks_at_least(stretch.rule, rules, rank) and length <= left
+    :reached => suits_reached_rule
+    :reached_for(left) => suits_reached_rule and length <= left
     :short_by(left) => stretch.rule != meter.rule.name
       and (is_told_to_ignore(meter.rule, stretch.rule) or length <= left)
     :out_of_reach => stretch.rule != meter.rule.name

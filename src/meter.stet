@@ -52,6 +52,10 @@ internal fn Meter.reading(self, calendar: Calendar, at: Position) -> Reading {
   }
 }
 
+internal fn Meter.can_claim(self, calendar: Calendar, at: Position) -> Bool {
+  @reading(calendar, at).is_reached() and @rule.is_allowed(calendar, at.now)
+}
+
 // Takes in a stretch of activity from `at` to `end`, which crosses no boundary, and no edge of the
 // rule's windows.
 internal fn Meter.record(

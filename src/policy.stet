@@ -34,8 +34,18 @@ pub type Run = within_week | across_weeks
 // claims always counts, and so does the rule's own.
 pub type Counting = all | unclaimed | all_except(rules: List<Text>)
 
+// Keeps a rule to the windows of the calendar's set with this name, or out of them. Elsewhere it's
+// passed over for the rules below it, but goes on counting.
+pub type Confinement = inside(set: Text) | outside(set: Text)
+
 // Rules have different names, but several may give time the same class.
-pub data Rule { name: Text, class: Text, threshold: Threshold, counts: Counting }
+pub data Rule {
+  name: Text,
+  class: Text,
+  threshold: Threshold,
+  counts: Counting,
+  confined: Confinement? = none,
+}
 
 // Whether the rule counts time that went to the rule named `claimant`, or to none.
 pub fn Rule.counts_time_of(self, claimant: Text?) -> Bool {
@@ -56,17 +66,37 @@ pub spec fn is_told_to_ignore(rule: Rule, claimant: Text?) -> Bool {
     and (rule.counts is :unclaimed or (rule.counts is :all_except(names) and names.has(other)))
 }
 
+// Whether the rule's confinement lets it claim time at `now`.
+internal fn Rule.is_allowed(self, calendar: Calendar, now: Moment) -> Bool {
+  claim result == not is_barred(self, calendar, now)
+
+  match @confined {
+    none => true
+    :inside(set) => calendar.window_at(set, now) is not none
+    :outside(set) => calendar.window_at(set, now) is none
+  }
+}
+
+internal spec fn is_barred(rule: Rule, calendar: Calendar, moment: Moment) -> Bool {
+  (rule.confined is :inside(set) and calendar.window_around(set, moment) is none)
+    or (rule.confined is :outside(set) and calendar.window_around(set, moment) is not none)
+}
+
 // Returns the first edge after `now` of a window in a set that the rule names, or `limit` if that
 // comes sooner.
 internal fn Rule.next_edge(self, calendar: Calendar, now: Moment, limit: Moment) -> Moment {
   proved require now < limit
   claim now < result <= limit and sees_no_edge(self, calendar, now, result)
 
-  if @threshold is :in_window(set, _) { calendar.next_edge(set, now, limit) } else { limit }
+  var edge = limit
+  if @threshold is :in_window(set, _) { edge = calendar.next_edge(set, now, edge) }
+  if @confined is :inside(set) | :outside(set) { edge = calendar.next_edge(set, now, edge) }
+  edge
 }
 
 internal spec fn sees_no_edge(rule: Rule, calendar: Calendar, start: Moment, end: Moment) -> Bool {
-  if rule.threshold is :in_window(set, _) { calendar.has_no_edge(set, start, end) }
+  (if rule.threshold is :in_window(set, _) { calendar.has_no_edge(set, start, end) })
+    and if rule.confined is :inside(set) | :outside(set) { calendar.has_no_edge(set, start, end) }
 }
 
 pub type Policy { pub readonly rules: List<Rule>, pub readonly base_class: Text }
@@ -155,6 +185,7 @@ pub fn Policy.classes(self) -> List<Text> {
 pub fn Policy.needs(self, period: Period) -> Bool {
   claim result == is_needed(@rules, period)
 
+  if period == :day and @rules.any(rule => rule.confined is not none) { return true }
   @rules.any(rule => match rule.threshold {
     :daily(_) | :in_window(_, _) => period == :day
     :weekly(_) => period == :week
@@ -165,7 +196,8 @@ pub fn Policy.needs(self, period: Period) -> Bool {
 
 pub spec fn is_needed(rules: [Rule], period: Period) -> Bool {
   any rule in rules {
-    depends_on(rule.threshold, period) or (period == :day and rule.threshold is :in_window(_, _))
+    depends_on(rule.threshold, period)
+      or (period == :day and (rule.threshold is :in_window(_, _) or rule.confined is not none))
   }
 }
 
@@ -196,6 +228,10 @@ pub fn check_sets(rules: [Rule], calendar: Calendar) fails MissingSet {
     if rule.threshold is :in_window(set, _) and not calendar.sets.has(set) {
       fail MissingSet { rule: rule.name, set }
     }
+
+    if rule.confined is :inside(set) | :outside(set) and not calendar.sets.has(set) {
+      fail MissingSet { rule: rule.name, set }
+    }
   }
 }
 
@@ -208,7 +244,8 @@ pub spec fn have_their_sets(rules: [Rule], calendar: Calendar) -> Bool {
 }
 
 pub spec fn names_set(rule: Rule, set: Text) -> Bool {
-  rule.threshold is :in_window(named, _) and named == set
+  (rule.threshold is :in_window(named, _) and named == set)
+    or (rule.confined is :inside(named) | :outside(named) and named == set)
 }
 
 fn naming_problem(rule: Rule, rules: [Rule]) -> RuleProblem? {

@@ -111,7 +111,7 @@ fn next_stretch(
   claim result.start == at.now and at.now < result.end <= limit
 
   var stretch = Stretch { start: at.now, end: limit, class: policy.base_class, rule: none }
-  if meters.first_where(meter => meter.reading(calendar, at).is_reached()) is some(winner) {
+  if meters.first_where(meter => meter.can_claim(calendar, at)) is some(winner) {
     stretch.class = winner.rule.class
     stretch.rule = winner.rule.name
   }

@@ -21,7 +21,9 @@ fn Tick.window(self, set: Text) -> Int? { @windows[set_names.find(set) else pani
 pub fn classify_slowly(ticks: [Tick], rules: [Rule], unit: Duration) -> List<Tick> {
   var past = List<Tick>()
   for tick in ticks {
-    winner = rules.first_where(rule => tick.is_active and has_reached(rule, past, tick, unit))
+    winner = rules.first_where(
+      rule => tick.is_active and is_allowed(rule, tick) and has_reached(rule, past, tick, unit)
+    )
     past.push(Tick { ..tick, claimant: winner?.name })
   }
 
@@ -33,6 +35,14 @@ pub fn counts(rule: Rule, tick: Tick) -> Bool {
     :all => true
     :unclaimed => tick.claimant is none or tick.claimant == rule.name
     :all_except(names) => names.all(name => tick.claimant != name)
+  }
+}
+
+fn is_allowed(rule: Rule, tick: Tick) -> Bool {
+  match rule.confined {
+    none => true
+    :inside(set) => tick.window(set) is not none
+    :outside(set) => tick.window(set) is none
   }
 }
 

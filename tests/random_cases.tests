@@ -82,6 +82,12 @@ fn random_case(mix: Mix, unit: Duration, edit rng: random.Rng) -> (List<Tick>, L
       if rng.below(3) == 0 {
         rule.threshold = :in_window(random_set(edit rng), rng.below(5) * unit)
       }
+
+      rule.confined = match rng.below(4) {
+        0 => :inside(random_set(edit rng))
+        1 => :outside(random_set(edit rng))
+        else => none
+      }
     }
   }
 
@@ -221,4 +227,14 @@ test "a rule would still claim its ticks if the ones that it ignores had never b
       if tick.claimant == rule.name { expect claimants(alone, index, unit) == [tick.claimant] }
     }
   }
+}
+
+test "a set that no rule names makes no difference" {
+  unit = each(units)
+  var rng = random.new(each(0..case_count))
+  (ticks, rules) = random_case(each(Mix.all), unit, edit rng)
+  var calendar = calendar_of(ticks, unit)
+  calendar.add_set("spare", random_pieces(random_ticks(edit rng), unit, edit rng))
+  report = hours.classify(random_pieces(ticks, unit, edit rng), calendar, Policy.new(rules))
+  expect report == classify(ticks, rules, unit, edit rng)
 }
