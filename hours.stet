@@ -11,6 +11,7 @@ import ./src/calendar as calendars
 import ./src/crossings
 import ./src/intervals
 import ./src/local_calendar
+import ./src/local_windows
 import ./src/policy as policies
 import ./src/report
 import ./src/stretches
@@ -126,4 +127,27 @@ pub fn calendar_in_zone(
   day_starts_at: TimeOfDay = TimeOfDay { hour: 0, minute: 0, second: 0, ms: 0 },
 ) -> Calendar fails DatesError {
   local_calendar.whole_weeks(time_zone, first, last, week_starts_on, day_starts_at)
+}
+
+// Returns a window for each date, from `starts_at` on that date to the same time on the next, for
+// `Calendar.add_set`.
+pub fn windows_on_dates(
+  time_zone: Zone,
+  dates: [Date],
+  starts_at: TimeOfDay = TimeOfDay { hour: 0, minute: 0, second: 0, ms: 0 },
+) -> List<Interval> {
+  local_windows.on_dates(time_zone, dates, starts_at)
+}
+
+// Returns the windows from `start` on each of these weekdays to `end`, for `Calendar.add_set`. An
+// end at or before the start is on the next date. Every window that overlaps the calendar's days is
+// given whole.
+pub fn windows_on_weekdays(
+  time_zone: Zone,
+  calendar: Calendar,
+  weekdays: [Weekday],
+  start: TimeOfDay,
+  end: TimeOfDay,
+) -> List<Interval> {
+  local_windows.on_weekdays(time_zone, calendar, weekdays, start, end)
 }

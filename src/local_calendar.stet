@@ -37,7 +37,7 @@ fn days_into_week(date: Date, week_starts_on: Weekday) -> Int {
 }
 
 // A time that's shown twice or skipped is read by the clocks as they were before the change.
-fn moment_of(time_zone: Zone, local: LocalTime) -> Moment {
+internal fn moment_of(time_zone: Zone, local: LocalTime) -> Moment {
   match time_zone.to_moment(local) {
     :unique(moment) | :ambiguous(moment, _) | :skipped(_, moment) => moment
   }
