@@ -1,0 +1,180 @@
+// Holidays, weekends and nights as contracts have them. Times are Chicago's, in 2027.
+
+import hours {
+  Calendar, Counting, Interval, InvalidSet, MissingSet, OutsideCalendar, Policy, Rule, Threshold,
+  Weekday,
+}
+import time { Date, TimeOfDay }
+import tzdata
+import zone { Zone }
+
+fn chicago() -> Zone {
+  tzdata.load("America/Chicago") else panic("tzdata has this zone")
+}
+
+fn date(text: Str) -> Date { Date.parse("2027-{text}") else panic("not a date") }
+
+fn clock(text: Str) -> TimeOfDay { TimeOfDay.parse("{text}:00") else panic("not a time of day") }
+
+fn moment(text: Str) -> Moment {
+  local = zone.parse("%F %H:%M", "2027-{text}") else panic("not a time")
+  :unique(found) = local.moment_in(chicago()) else panic("skipped or repeated")
+  found
+}
+
+fn span(start: Str, end: Str) -> Interval { Interval { start: moment(start), end: moment(end) } }
+
+fn week_of(day: Str) -> Calendar {
+  hours.calendar_in_zone(chicago(), date(day), date(day), :monday)
+}
+
+fn week_with(day: Str, set: Str, weekdays: [Weekday], start: Str, end: Str) -> Calendar {
+  var calendar = week_of(day)
+  windows = hours.windows_on_weekdays(chicago(), calendar, weekdays, clock(start), clock(end))
+  calendar.add_set(set, windows)
+  calendar
+}
+
+fn week_with_nights(day: Str) -> Calendar {
+  week_with(day, "nights", Weekday.all, "22:00", "06:00")
+}
+
+fn holiday_week(set: Str, dates: [Str]) -> Calendar {
+  var calendar = week_with_nights("01-18")
+  calendar.add_set(set, hours.windows_on_dates(chicago(), dates.map(date)))
+  calendar
+}
+
+// Each rule has a class of its own.
+fn rule(name: Str, threshold: Threshold, counts: Counting = :all) -> Rule {
+  Rule { name, class: name, threshold, counts }
+}
+
+fn night() -> Rule { rule("night", :in_window("nights", 0h)) }
+
+fn holiday() -> Rule { rule("holiday", :in_window("holidays", 0h)) }
+
+fn stretches(work: [Interval], calendar: Calendar, rules: [Rule]) -> List<Text> {
+  hours.classify(work, calendar, Policy.new(rules)).stretches.map(stretch => {
+    start = chicago().format("%a %H:%M", stretch.start)
+    "{start}-{chicago().format("%H:%M", stretch.end)} {stretch.class}"
+  })
+}
+
+// The regular time, and then each rule's.
+fn totals(work: [Interval], calendar: Calendar, rules: [Rule]) -> List<Duration> {
+  hours.classify(work, calendar, Policy.new(rules)).totals.values()
+}
+
+fn six_days() -> List<Interval> {
+  List.filled_by(6, day => span("01-{18 + day} 08:00", "01-{18 + day} 17:00"))
+}
+
+fn holiday_rules(counts: Counting = :all_except(["holiday"])) -> List<Rule> {
+  [holiday(), rule("over 40", :weekly(40h), counts)]
+}
+
+test "a holiday brings weekly overtime closer only if it's counted" {
+  calendar = holiday_week("holidays", List.filled(each(1, 2), "01-18"))
+  expect totals(six_days(), calendar, holiday_rules()) == [40h, 9h, 5h]
+  expect stretches(six_days(), calendar, holiday_rules())
+      .filter(line => not line.ends_with("regular"))
+    == ["Mon 08:00-17:00 holiday", "Sat 12:00-17:00 over 40"]
+  expect totals(six_days(), calendar, holiday_rules(:all)) == [31h, 9h, 14h]
+  expect stretches(six_days(), calendar, holiday_rules(:all)).last_items(2)
+    == ["Fri 12:00-17:00 over 40", "Sat 08:00-17:00 over 40"]
+}
+
+test "a weekend has a count for each day, unless it's one window" {
+  rules = [rule("later", :in_window("weekend", 2h)), rule("first", :in_window("weekend", 0h))]
+  work = [span("01-09 21:00", "01-10 03:00")]
+  two_days = week_with("01-09", "weekend", [:saturday, :sunday], "00:00", "00:00")
+  expect stretches(work, two_days, rules) == [
+    "Sat 21:00-23:00 first",
+    "Sat 23:00-00:00 later",
+    "Sun 00:00-02:00 first",
+    "Sun 02:00-03:00 later",
+  ]
+
+  var whole = week_of("01-09")
+  whole.add_set("weekend", [span("01-09 00:00", "01-11 00:00")])
+  expect stretches(work, whole, rules) == ["Sat 21:00-23:00 first", "Sat 23:00-03:00 later"]
+}
+
+test "night overtime counts the afternoon" {
+  night_overtime = Rule { ..rule("night overtime", :daily(8h)), confined: :inside("nights") }
+  rules = [night_overtime, rule("over 8", :daily(8h)), night()]
+  expect stretches([span("01-04 12:00", "01-05 01:00")], week_with_nights("01-04"), rules) == [
+    "Mon 12:00-20:00 regular",
+    "Mon 20:00-22:00 over 8",
+    "Mon 22:00-00:00 night overtime",
+    "Tue 00:00-01:00 night",
+  ]
+}
+
+test "overtime starts later on long days" {
+  calendar = week_with("01-07", "long days", Weekday.all[..4], "00:00", "00:00")
+  over_8 = Rule { ..rule("over 8", :daily(8h)), confined: :outside("long days") }
+  rules = [rule("over 10", :daily(10h)), over_8]
+  work = [span("01-07 07:00", "01-07 18:00"), span("01-08 07:00", "01-08 18:00")]
+  expect totals(work, calendar, rules) == [18h, 2h, 2h]
+  expect stretches(work, calendar, rules) == [
+    "Thu 07:00-17:00 regular",
+    "Thu 17:00-18:00 over 10",
+    "Fri 07:00-15:00 regular",
+    "Fri 15:00-17:00 over 8",
+    "Fri 17:00-18:00 over 10",
+  ]
+}
+
+test "a window's rule can ignore another" {
+  (work, calendar) = ([span("01-18 04:00", "01-18 16:00")], holiday_week("holidays", ["01-18"]))
+  counting = rule("long holiday", :in_window("holidays", 8h))
+  ignoring = Rule { ..counting, counts: :all_except(["night"]) }
+  expect stretches(work, calendar, [ignoring, night(), holiday()])
+    == ["Mon 04:00-06:00 night", "Mon 06:00-14:00 holiday", "Mon 14:00-16:00 long holiday"]
+  expect stretches(work, calendar, [counting, night(), holiday()])
+    == ["Mon 04:00-06:00 night", "Mon 06:00-12:00 holiday", "Mon 12:00-16:00 long holiday"]
+}
+
+test "a window that began before the calendar still applies" {
+  calendar = week_with("01-04", "nights", [:sunday], "22:00", "06:00")
+  work = [span("01-04 04:00", "01-04 08:00"), span("01-10 04:00", "01-10 08:00")]
+  expect stretches(work, calendar, [night()])
+    == ["Mon 04:00-06:00 night", "Mon 06:00-08:00 regular", "Sun 04:00-08:00 regular"]
+}
+
+test "a night is shorter or longer when the clocks change" {
+  (spring, fall) = (span("03-13 20:00", "03-14 08:00"), span("11-06 20:00", "11-07 08:00"))
+  expect totals([spring], week_with_nights("03-13"), [night()]) == [4h, 7h]
+  expect totals([fall], week_with_nights("11-06"), [night()]) == [4h, 9h]
+}
+
+test "a clock change never causes a refusal" {
+  expect week_with("03-14", "early", [:sunday], "02:30", "03:00").sets["early"] == []
+  expect week_with("03-14", "open", Weekday.all, "03:00", "02:30").sets["open"].last_items(2)
+    == [span("03-13 03:00", "03-14 03:00"), span("03-14 03:00", "03-15 02:30")]
+}
+
+test "overlapping windows, a misnamed set and work beyond the days are refused" {
+  var calendar = week_with_nights("01-04")
+  (morning, noon) = (span("01-04 08:00", "01-04 12:00"), span("01-04 11:00", "01-04 13:00"))
+  expect calendar.add_set("peak", [morning, noon]) fails InvalidSet {
+    name: "peak",
+    problem: :overlap(morning, noon),
+  }
+
+  misnamed = holiday_week("holdays", ["01-18"])
+  expect totals(six_days(), misnamed, holiday_rules()) fails MissingSet {
+    rule: "holiday",
+    set: "holidays",
+  }
+
+  // The last night's window has this time, but the days don't.
+  interval = span("01-11 01:00", "01-11 05:00")
+  expect totals([interval], calendar, [night()]) fails OutsideCalendar { interval, period: :day }
+}
+
+test "an empty set of holidays leaves a total of zero" {
+  expect totals(six_days(), holiday_week("holidays", []), holiday_rules()) == [40h, 0h, 14h]
+}
