@@ -1,9 +1,9 @@
 // Time that grows much faster than the input. Each of these takes about a second at most, but would
 // take minutes, far over a test's limit, if a call went over the same data again and again.
 
-import hours { Calendar, Interval, Policy, Rule }
+import hours { Calendar, Interval, Policy, Rule, Weekday }
 import random
-import time { Date }
+import time { Date, TimeOfDay }
 import tzdata
 import ./helpers { at, rule, shift, shifts }
 
@@ -55,11 +55,42 @@ test "a long history of any shape can be classified, and read a period at a time
   expect micros == activity.sum(interval => interval.length().micros())
 }
 
+test "a long history of any shape can have a window every night" {
+  activity = activity_of(each(Shape.all))
+  var nights = shifts(-1, size - 1, 22h, 30h), rng = random.new(1)
+  rng.shuffle(edit nights)
+  var calendar = Calendar.new(days: List.filled_by(size + 1, day => at(day)))
+  calendar.add_set("nights", nights)
+  calendar.add_set("season", List.filled(size, Interval { start: at(0), end: at(size) }))
+  policy = Policy.new([
+    Rule { ..rule("daily", :daily(8h)), confined: :outside("nights") },
+    rule("night", :in_window("nights", 1h)),
+    rule("season", :in_window("season", 1000h), :unclaimed),
+  ])
+
+  expect hours.classify(activity, calendar, policy).totals.values().sum(total => total.micros())
+    == activity.sum(interval => interval.length().micros())
+}
+
+test "a short history doesn't pay for all of a long calendar's windows" {
+  var calendar = Calendar.new(days: List.filled_by(size + 1, day => at(day)))
+  calendar.add_set("nights", shifts(-1, size - 1, 22h, 30h))
+  policy = Policy.new([rule("night", :in_window("nights", 0h))])
+  for day in 0..size {
+    expect hours.classify([shift(day, 15h, 23h)], calendar, policy).totals.values() == [7h, 1h]
+  }
+}
+
 test "a calendar can span centuries" {
   chicago = tzdata.load("America/Chicago") else panic("tzdata has this zone")
   (first, last) = (Date { year: 2001, month: 1, day: 1 }, Date { year: 2400, month: 12, day: 31 })
   calendar = hours.calendar_in_zone(chicago, first, last, :monday)
   expect (calendar.days.size - 1, calendar.weeks.size - 1) == (146_097, 20_871)
+
+  evening = TimeOfDay { hour: 22, minute: 0, second: 0, ms: 0 }
+  nights = hours.windows_on_weekdays(chicago, calendar, Weekday.all, evening, evening.plus(8h))
+  expect nights.size == 146_098
+  expect hours.windows_on_dates(chicago, first.through(last).reversed()).size == 146_097
 }
 
 test "two years with a job in every minute can be billed by the hour" {
