@@ -35,7 +35,8 @@ internal fn Reading.is_reached(self) -> Bool { self is :reached | :reached_for(_
 
 internal fn Meter.new(rule: Rule) -> Meter { Meter { rule } }
 
-internal fn Meter.reading(self, calendar: Calendar, at: Position) -> Reading {
+// This and `time_counted` are inline, since calling them makes `classify` about a tenth slower.
+internal inline fn Meter.reading(self, calendar: Calendar, at: Position) -> Reading {
   claim if result is :reached_for(left) | :short_by(left) { left > 0s }
 
   match @rule.threshold {
@@ -98,7 +99,7 @@ fn Meter.time_reading(self, after: Duration, calendar: Calendar, at: Position) -
   if counted >= after { :reached } else { :short_by(after - counted) }
 }
 
-fn Meter.time_counted(self, calendar: Calendar, at: Position) -> Duration {
+inline fn Meter.time_counted(self, calendar: Calendar, at: Position) -> Duration {
   latest = @latest else return 0s
   still_applies = match @rule.threshold {
     :daily(_) => at.day == latest.day
