@@ -1,12 +1,14 @@
 // Windows by the clocks of a time zone.
-//
-// A date is its day number here, since a window may start or end on one that a Date can't hold.
 
 import time { Date, TimeOfDay }
 import zone { LocalTime, Zone }
 import ./calendar { Calendar }
 import ./intervals { Interval }
 import ./local_calendar { Weekday, moment_of }
+
+// A date's day number. It has room for any Moment's, since a window may start or end on a date that
+// a Date can't hold.
+type Day = Int where -(1 << 23) <= it <= 1 << 23
 
 const earliest_date = Date { year: 0, month: 1, day: 1 }
 const latest_date = Date { year: 9999, month: 12, day: 31 }
@@ -50,7 +52,7 @@ fn without_overlaps(windows: [Interval]) -> List<Interval> {
   kept
 }
 
-fn window_on(time_zone: Zone, day: Int, start: TimeOfDay, end: TimeOfDay) -> Interval {
+fn window_on(time_zone: Zone, day: Day, start: TimeOfDay, end: TimeOfDay) -> Interval {
   last_day = if end <= start { day + 1 } else { day }
   Interval { start: moment_on(time_zone, day, start), end: moment_on(time_zone, last_day, end) }
 }
@@ -62,7 +64,7 @@ fn moment_on(time_zone: Zone, day: Int, time_of_day: TimeOfDay) -> Moment {
   moment_of(time_zone, local) + (day - nearest) * 24h
 }
 
-fn day_in_utc(moment: Moment) -> Int { moment.micros().floor_div(24h.micros()) }
+fn day_in_utc(moment: Moment) -> Day { moment.micros().floor_div(24h.micros()) }
 
 // Day 0, which is 1 January 1970, was a Thursday.
-fn weekday_of(day: Int) -> Weekday { Weekday.all[(day + Int(Weekday.thursday)).floor_mod(7)] }
+fn weekday_of(day: Day) -> Weekday { Weekday.all[(day + Int(Weekday.thursday)).floor_mod(7)] }

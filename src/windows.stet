@@ -46,6 +46,8 @@ pub fn put_in_order(name: Str, windows: [Interval]) -> List<Interval> fails Inva
     }
   }
 
+  prove are_in_order(kept) and has_just_the_nonempty(kept, windows)
+  prove can_form_set(kept)
   kept
 }
 
