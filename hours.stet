@@ -72,6 +72,15 @@ pub fn classify(activity: [Interval], calendar: Calendar, policy: Policy) -> Rep
     crossings.obey_rules(result.stretches, calendar, policy.rules)
   }
 
+  // No rule gets time outside its threshold's windows, or where its confinement bars it.
+  claim if succeeds {
+    every rule in policy.rules {
+      crossings.keeps_to_its_windows(result.stretches, calendar, rule)
+    }
+  } by {
+    crossings.obeyed_rules_keep_to_windows(result.stretches, calendar, policy.rules)
+  }
+
   claim if succeeds {
     every stretch in result.stretches { stretches.has_class_of_rule(stretch, policy) }
   }
@@ -136,6 +145,9 @@ pub fn windows_on_dates(
   dates: [Date],
   starts_at: TimeOfDay = TimeOfDay { hour: 0, minute: 0, second: 0, ms: 0 },
 ) -> List<Interval> {
+  // No clock change can make a set of these be refused.
+  claim windows.can_form_set(result)
+
   local_windows.on_dates(time_zone, dates, starts_at)
 }
 
@@ -149,5 +161,8 @@ pub fn windows_on_weekdays(
   start: TimeOfDay,
   end: TimeOfDay,
 ) -> List<Interval> {
+  // No clock change can make a set of these be refused.
+  claim windows.can_form_set(result)
+
   local_windows.on_weekdays(time_zone, calendar, weekdays, start, end)
 }

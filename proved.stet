@@ -2,7 +2,8 @@
 
 import ./hours { Calendar, Interval, Policy, Report, Rule, classify }
 import ./src/independence {
-  agree_where_needed, leaves_out_ignored, rule_keeps_its_time, rules_leave_no_choice,
+  agree_on_named_sets, agree_where_needed, labels_decide_stretches, leaves_out_ignored,
+  rule_keeps_its_time, rules_leave_no_choice,
 }
 import ./src/intervals { is_active, is_well_formed, join_touching, joined_form_is_unique }
 import ./src/report { micros_within, periods_add_up }
@@ -56,7 +57,7 @@ pub proof fn ignored_time_never_helps(
 }
 
 // Boundaries that a policy is said not to need can't change which rule gets any moment. So it's
-// safe to accept activity that they don't cover. Nor can a set that no rule names.
+// safe to accept activity that they don't cover.
 pub proof fn unneeded_boundaries_change_nothing(
   activity: [Interval],
   calendar: Calendar,
@@ -74,6 +75,26 @@ pub proof fn unneeded_boundaries_change_nothing(
     }
   } by {
     rules_leave_no_choice(report.stretches, other.stretches, calendar, other_calendar, policy, time)
+  }
+}
+
+// Calendars that differ only in sets that no rule names give the same report, or are both refused.
+pub proof fn unnamed_sets_change_nothing(
+  activity: [Interval],
+  calendar: Calendar,
+  other_calendar: Calendar,
+  policy: Policy,
+) {
+  require calendar.days == other_calendar.days, calendar.weeks == other_calendar.weeks
+  require agree_on_named_sets(calendar, other_calendar, policy.rules)
+  claim if classify(activity, calendar, policy) returns report {
+    classify(activity, other_calendar, policy) == report
+  }
+
+  if classify(activity, calendar, policy) returns report
+      and classify(activity, other_calendar, policy) returns other {
+    unneeded_boundaries_change_nothing(activity, calendar, other_calendar, policy, report, other)
+    labels_decide_stretches(report.stretches, other.stretches, policy)
   }
 }
 

@@ -2,6 +2,7 @@
 // true. None of this is compiled.
 
 import ./calendar { Calendar, Position }
+import ./intervals { is_active }
 import ./meter { Meter, gap_keeps_step, reading_holds, record_keeps_step }
 import ./policy { Policy, Rule, is_barred, is_told_to_ignore, sees_no_edge }
 import ./stretches { Stretch, are_in_order }
@@ -33,6 +34,41 @@ internal spec fn is_obeyed(timeline: Timeline, rules: [Rule], rank: Int, at: Pos
 
 internal spec fn ranks_at_least(claimant: Text?, rules: [Rule], rank: Int) -> Bool {
   any higher, rule in rules { higher <= rank and claimant == rule.name }
+}
+
+// This reads the calendar's sets for itself, so that a slip in how a window is found would show.
+pub spec fn keeps_to_its_windows(stretches: [Stretch], calendar: Calendar, rule: Rule) -> Bool {
+  every moment: Moment {
+    if goes_to(stretches, moment.micros(), rule.name) { may_get(rule, calendar, moment) }
+  }
+}
+
+spec fn may_get(rule: Rule, calendar: Calendar, moment: Moment) -> Bool {
+  (if rule.threshold is :in_window(set, _) { is_in_set(calendar, set, moment) })
+    and (if rule.confined is :inside(set) { is_in_set(calendar, set, moment) })
+    and if rule.confined is :outside(set) { not is_in_set(calendar, set, moment) }
+}
+
+spec fn is_in_set(calendar: Calendar, set: Text, moment: Moment) -> Bool {
+  calendar.sets.get(set) is some(windows) and is_active(windows, moment)
+}
+
+pub proof fn obeyed_rules_keep_to_windows(
+  stretches: List<Stretch>,
+  calendar: Calendar,
+  rules: [Rule],
+) {
+  require obey_rules(stretches, calendar, rules)
+  claim every rule in rules { keeps_to_its_windows(stretches, calendar, rule) }
+
+  prove every rank, rule in rules {
+    every moment: Moment {
+      if goes_to(stretches, moment.micros(), rule.name) { may_get(rule, calendar, moment) }
+    }
+  } by {
+    at = calendar.position(moment)
+    prove is_obeyed(Timeline { stretches, calendar, rule }, rules, rank, at)
+  }
 }
 
 // All that the cutting needs to know of its meters and stretches, once it has reached `now`. It's

@@ -4,7 +4,7 @@ import ./calendar { Calendar }
 import ./crossings { is_obeyed, obey_rules, ranks_at_least }
 import ./intervals { Interval, is_active }
 import ./policy { Policy, Rule, is_in_range, is_needed, is_told_to_ignore, names_set }
-import ./stretches { Stretch, has_class_of_rule, is_classified }
+import ./stretches { Stretch, are_in_order, has_class_of_rule, have_no_needless_cut, is_classified }
 import ./timeline { Timeline, goes_to, only_counted_time_matters, start_of_time }
 
 // `counted` has the time of `stretches`, without what the rule is told to ignore.
@@ -132,5 +132,33 @@ proof fn same_claimant(
     second = Timeline { stretches: b, calendar: calendar_b, rule }
     only_counted_time_matters(first, second, at_a, at_b)
     only_counted_time_matters(second, first, at_b, at_a)
+  }
+}
+
+// There's only one way to write some labeled time as stretches with no needless cut.
+pub proof fn labels_decide_stretches(a: [Stretch], b: [Stretch], policy: Policy) {
+  require are_in_order(a), have_no_needless_cut(a), are_in_order(b), have_no_needless_cut(b)
+  require every stretch in a { has_class_of_rule(stretch, policy) }
+  require every stretch in b { has_class_of_rule(stretch, policy) }
+  require every time: Int {
+    every claimant: Text? { goes_to(a, time, claimant) == goes_to(b, time, claimant) }
+  }
+
+  claim a == b
+  decreases a.size
+
+  if a.size > 0 {
+    prove goes_to(a, a[0].start.micros(), a[0].rule)
+      and not goes_to(a, a[0].end.micros(), a[0].rule)
+  }
+
+  if b.size > 0 {
+    prove goes_to(b, b[0].start.micros(), b[0].rule)
+      and not goes_to(b, b[0].end.micros(), b[0].rule)
+  }
+
+  if a.size > 0 and b.size > 0 {
+    prove a[0] == b[0]
+    labels_decide_stretches(a[1..], b[1..], policy)
   }
 }

@@ -5,6 +5,7 @@ import zone { LocalTime, Zone }
 import ./calendar { Calendar }
 import ./intervals { Interval }
 import ./local_calendar { Weekday, moment_of }
+import ./windows { are_in_order }
 
 // A date's day number. It has room for any Moment's, since a window may start or end on a date that
 // a Date can't hold.
@@ -41,10 +42,17 @@ pub fn on_weekdays(
 
 // A clock change can leave a window with no time, or push its end past the start of the next.
 fn without_overlaps(windows: [Interval]) -> List<Interval> {
+  claim are_in_order(result)
+
   var sorted = windows.filter(window => window.start < window.end)
   sorted.sort_by_int(window => window.start.micros())
   var kept = List<Interval>()
   for at, window in sorted {
+    invariant are_in_order(kept)
+    invariant if at < sorted.size {
+      every earlier in kept { earlier.end <= sorted[at].start }
+    }
+
     end = min(window.end, sorted.get(at + 1)?.start else window.end)
     if window.start < end { kept.push(Interval { ..window, end }) }
   }
