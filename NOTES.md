@@ -34,5 +34,4 @@
 - A set is refused for a repeated name, or else a backward window, or else two that overlap. The refusal names the set and those windows, and leaves the calendar as it was.
 - A clock change never causes a refusal. A window made from local clocks ends no later than the next one in its list starts, and is dropped if it has no time left.
 - For a window that reaches outside the years 0 to 9999, the clocks are taken not to change there.
-- Classifying is refused for backward or overlapping activity, or else a set that a rule names and the calendar lacks (even with no activity), or else activity outside the calendar.
-- If several sets are missing, the refusal names the highest-ranked rule that lacks one, and its threshold's set before its confinement's.
+- A missing set is refused even with no activity. If several are missing, the refusal names the highest-ranked rule that lacks one, and its threshold's set before its confinement's.

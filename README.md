@@ -1,6 +1,6 @@
 # hours
 
-A Stet package that classifies every minute of a person's or a rented machine's activity under daily, weekly, consecutive-day and short-rest rules. You supply intervals, period boundaries and ranked rules. It cuts the intervals at the exact crossing points, and returns labeled stretches, the rule behind each, and a total for each class.
+A Stet package that classifies every minute of a person's or a rented machine's activity under daily, weekly, consecutive-day and short-rest rules, and rules for holidays, weekends and nights. You supply intervals, period boundaries and ranked rules. It cuts the intervals at the exact crossing points, and returns labeled stretches, the rule behind each, and a total for each class.
 
 Add it to your program with `stet add PATH/TO/THIS/FOLDER local/hours`.
 
@@ -40,10 +40,10 @@ regular: 2400 min
 overtime: 840 min
 ```
 
-[demo/main.stet](demo/main.stet) uses every kind of rule, for a nurse and for a rented excavator. Build it with `stet build demo/main.stet -o tmp/demo`.
+[demo/main.stet](demo/main.stet) uses every kind of rule that needs no windows, for a nurse and for a rented excavator. Build it with `stet build demo/main.stet -o tmp/demo`.
 
 ## Rules
-Each minute goes to the first rule in the list whose threshold has been reached, so put "over 12" above "over 8". If there's none, it has the policy's `base_class`, which is "regular" by default.
+Each minute goes to the first rule in the list that's allowed there and has reached its threshold, so put "over 12" above "over 8". If there's none, it has the policy's `base_class`, which is "regular" by default.
 
 | `threshold` | The rule can claim time |
 |-|-|
@@ -52,6 +52,7 @@ Each minute goes to the first rule in the list whose threshold has been reached,
 | `:consecutive_day(day: 7, after: 0h, run: :within_week)` | on the 7th day in a row and any later one, after that much time in the day |
 | `:run_of_days(after: 60h, run: :across_weeks)` | after 60 hours without a day off |
 | `:short_rest(minimum: 10h, longest_break: 1h, applies: :until_rested)` | after a gap of more than 1 hour and less than 10, until the 10 hours are up, or with `:whole_shift` until that shift ends |
+| `:in_window(set: "holidays", after: 8h)` | after 8 hours in one window of that set, until the window ends. With `0h`, for all of it |
 
 Each rule says which minutes go toward its threshold. Unclaimed minutes and its own always do.
 
@@ -63,41 +64,106 @@ Each rule says which minutes go toward its threshold. Unclaimed minutes and its 
 
 What matters is the rule that got the minute. So if "over 12 a day" ranks above "over 8 a day", name both to ignore all daily overtime. A short-rest rule takes the time that it ignores as rest, and enough of that ends a `:whole_shift` premium before the shift does.
 
+## Holidays, weekends and nights
+Leave a worked holiday in the activity. Give the calendar a named set of windows, and name that set in a rule.
+
+```stet
+import local/hours { Interval, Policy, Rule, Weekday }
+import time { Date, TimeOfDay }
+import tzdata
+
+fn main() {
+  policy = Policy.new([
+    Rule { name: "holiday", class: "holiday", threshold: :in_window("holidays", 0h), counts: :all },
+    Rule {
+      name: "over 8 at night",
+      class: "night overtime",
+      threshold: :daily(8h),
+      counts: :all,
+      confined: :inside("nights"),
+    },
+    Rule {
+      name: "over 40 a week",
+      class: "overtime",
+      threshold: :weekly(40h),
+      counts: :all_except(["holiday"]),
+    },
+  ])
+
+  chicago = tzdata.load("America/Chicago") else panic("tzdata has this zone")
+  monday = Date { year: 2027, month: 1, day: 18 }
+  var calendar = hours.calendar_in_zone(chicago, monday, monday, week_starts_on: :monday)
+  calendar.add_set("holidays", hours.windows_on_dates(chicago, [monday]))
+
+  start = TimeOfDay { hour: 22, minute: 0, second: 0, ms: 0 }
+  end = TimeOfDay { hour: 6, minute: 0, second: 0, ms: 0 }
+  calendar.add_set("nights", hours.windows_on_weekdays(chicago, calendar, Weekday.all, start, end))
+
+  // Monday to Saturday, from 14:00 to 23:00.
+  shifts = calendar.days[..6].map(day => Interval { start: day + 14h, end: day + 23h })
+
+  report = hours.classify(shifts, calendar, policy)
+  for class, total in report.totals { Console.print("{class}: {total / 1h} h") }
+}
+```
+```
+regular: 36 h
+holiday: 9 h
+night overtime: 5 h
+overtime: 4 h
+```
+
+A window includes its start and not its end. An `:in_window` count starts afresh at each window's start, and at no other boundary. So Saturday and Sunday as two windows have a count each, and for one count over the weekend you pass one window.
+
+A rule of any kind may be `confined` to `:inside` or `:outside` one set. Elsewhere it's passed over for the rules below it. What it counts is unchanged, so "over 8 at night" counts the afternoon too.
+
+A set is taken to be complete for the calendar's days, so a rule that names one needs those days to cover the activity. If there's no holiday in them, add the set with no windows.
+
 ## Calls
 | Call | What it does | It fails with |
 |-|-|-|
 | `Policy.new(rules, base_class)` | Checks the rules | `InvalidRule` |
 | `Calendar.new(days, weeks)` | Takes your own boundaries: eight for seven days. Leave out a list that no rule needs | |
 | `calendar_in_zone(time_zone, first, last, week_starts_on, day_starts_at)` | Makes the whole weeks around the days that start on those dates, following the clock changes | `DatesError` |
-| `classify(activity, calendar, policy)` | Returns a `Report` for one person or machine | `ActivityError`, `OutsideCalendar` |
+| `calendar.add_set(name, windows)` | Adds a set of windows under a new name. They're `Interval`s, your own or from the next two calls, and may touch or repeat but not otherwise overlap | `InvalidSet` |
+| `windows_on_dates(time_zone, dates, starts_at)` | Makes a window from that time on each date, midnight by default, to that time on the next | |
+| `windows_on_weekdays(time_zone, calendar, weekdays, start, end)` | Makes, whole, every window that starts on those weekdays and overlaps the calendar's days. An end at or before the start is on the next date | |
+| `classify(activity, calendar, policy)` | Returns a `Report` for one person or machine | `ActivityError`, `MissingSet`, `OutsideCalendar` |
 | `report.during(period)` | Keeps just one day or pay period | |
 
-Rules know only the activity that you pass. For a pay period, also pass the earlier part of its first day and week, the run that it starts in and the shift before it, and then use `during`. That may not be enough if a rule ignores another, since what it counts then depends on how that earlier time was classified. For such a policy, go back to a gap in the activity that takes in a whole day off, the start of a week and a full rest.
+Rules know only the activity that you pass. For a pay period, also pass the earlier part of its first day and week, the run that it starts in, the shift before it, and the earlier part of any window that it starts in, such as last night or this weekend. Then use `during`. The calendar's days and its sets, holidays included, have to cover that earlier time too.
+
+That may not be enough if a rule ignores another, since what it counts then depends on how that earlier time was classified. For such a policy, go back to a gap in the activity that takes in a whole day off, the start of a week and a full rest, and that no window of an `:in_window` rule reaches across.
 
 ## What's proved
 For every input to `classify`, to the microsecond:
 - Every active moment is in exactly one stretch, and no idle moment is in any. A stretch has the class of the rule that it names, or else the base class. Two stretches that touch never have the same rule.
 - There's a total for each of the policy's classes, and for no other. It's the length of that class's stretches, and the totals add up to the time supplied.
 - Splitting intervals into touching pieces, or reordering them, gives the same report.
-- A rule of any of the five kinds gets time only while its threshold is reached. For all of that while, the time goes to it or to a rule above it.
+- A rule of any of the six kinds gets time only while its threshold is reached and its confinement allows it. For all of that while, the time goes to it or to a rule above it.
+- No rule gets a moment outside its threshold's windows, or where its confinement bars it.
 - A rule of any kind owes nothing to time that it's told to ignore. If that time had never been worked, and it were the only rule, it would still get every moment that it got. With other rules beside it, ignored time can still change which of them gets a later minute, and so whether that minute counts.
-- The call ends. It refuses activity exactly when an interval is backward, two overlap, or some of it lies outside the days or weeks that the rules need. Daily, consecutive-day and run-of-days rules need days. Weekly rules and `:within_week` runs need weeks.
-- A refusal names what's really at fault: an interval that's backward, two that overlap, or activity that the needed days or weeks don't cover.
+- The call ends. It refuses exactly when activity is backward or overlaps, or else a rule names a set that the calendar lacks, or else some activity lies outside the days or weeks that the rules need. Daily, consecutive-day and run-of-days rules need days, as does any rule that names a set. Weekly rules and `:within_week` runs need weeks.
+- A refusal names what's really at fault: an interval that's backward, two that overlap, a rule and the missing set that it names, or activity that the needed days or weeks don't cover.
 - Boundaries that no rule needs can't change which rule gets any moment.
+- Sets that no rule names change neither the stretches and totals, nor whether the call is refused.
 
 For the other calls:
 - `during` keeps all of the period's time and no other, with the same classes and rules. It has a total for each of the report's classes, in the same order, which is that class's time in the period. The totals of two touching periods add up to those of the whole.
 - `Policy.new` keeps the rules and the base class as given, and refuses exactly the policies that NOTES.md says it does.
 - `Calendar.new` keeps just the boundaries given, in order and once each.
+- `add_set` keeps just the windows given that aren't empty, in order and once each, and leaves the days, weeks and other sets alone. It refuses exactly a name that's taken, a backward window, or two different windows that overlap. It then names the set and what's really at fault, and changes nothing.
+- No window from `windows_on_dates` or `windows_on_weekdays` is backward or overlaps a different one from the same call, whatever the clocks do.
 
 The proofs stop at what "reached" means. [src/timeline.stet](src/timeline.stet) defines that from the finished stretches, apart from the code that cuts them, and no proof can show that it's what your contract means. The claims are in [hours.stet](hours.stet), on the types and functions in src/, and for those that compare calls, in [proved.stet](proved.stet). They say nothing of a call that runs out of memory.
 
 ## What's only tested
-- That "reached" means what the table of rules says. Besides examples, 1,000 random policies are compared with a separate model, once in steps of a minute and once in steps of a microsecond, both whole and through `during`.
-- `calendar_in_zone`. The proofs take a calendar's boundaries as they come.
-- Which rule and problem `Policy.new` names when it refuses a policy, and the words of every refusal.
+- That "reached" means what the table of rules says. Besides examples, 1,000 random policies without windows and 1,000 with them are compared with a separate model, once in steps of a minute and once in steps of a microsecond, both whole and through `during`.
+- `calendar_in_zone`, and that `windows_on_dates` and `windows_on_weekdays` make the right windows. The proofs take a calendar's boundaries and windows as they come.
+- Which rule and problem `Policy.new` names when it refuses a policy, which of several missing sets is named, and the words of every refusal.
 - That the totals from `classify` are in order of rank.
-- Speed: a million shifts can be classified, and a long report can be read a period at a time.
+- Speed: a million shifts can be classified, even with a window every night, and a long report can be read a period at a time.
+- That the examples on this page run, and print what it shows.
 
 ## What's checked at run time
 `during` panics if its period is backward.
