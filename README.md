@@ -64,6 +64,13 @@ Each rule says which minutes go toward its threshold. Unclaimed minutes and its 
 
 What matters is the rule that got the minute. So if "over 12 a day" ranks above "over 8 a day", name both to ignore all daily overtime. A short-rest rule takes the time that it ignores as rest, and enough of that ends a `:whole_shift` premium before the shift does.
 
+### Two policies that quietly underpay
+Neither is refused, and `counts: :unclaimed` is enough to write either.
+- **An "over 12" that ignores "over 8" never fires.** Every minute after the eighth hour goes to "over 8", so its count stays at 8 hours. Instead, give "over 12" `counts: :all`, and rank it above "over 8".
+- **A seventh-day rule that ignores weekly overtime misses when that took all of day 6.** A day with only ignored minutes ends a run, as a day off does. Ignoring a holiday rule does the same. Instead, give the seventh-day rule `counts: :all`, and rank it above the weekly rule.
+
+Counting a minute never pays it twice, since it still has just one class.
+
 ## Holidays, weekends and nights
 Leave a worked holiday in the activity. Give the calendar a named set of windows, and name that set in a rule.
 

@@ -39,6 +39,11 @@ test "time goes to the highest-ranked rule that has reached its threshold" {
   expect claimed([shift(0, 6h, 20h)], [daily, double]) == ["0 14:00-20:00 daily"]
 }
 
+test "over 12 never fires if it ignores over 8" {
+  double = rule("double", :daily(12h), each(:unclaimed, :all_except(["daily"])))
+  expect claimed([shift(0, 0h, 24h)], [double, rule("daily", :daily(8h))]) == ["0 8:00-24:00 daily"]
+}
+
 test "daily overtime brings weekly overtime closer only if it's counted" {
   activity = [shift(0, 6h, 20h)] + shifts(1, 5, 8h, 15h)
   daily = [rule("double", :daily(12h)), rule("daily", :daily(8h))]

@@ -57,6 +57,15 @@ test "a day of nothing but ignored time ends a run" {
   expect claimed(activity, [weekly, rule("fourth", fourth, :unclaimed)]) == ["6 9:00-10:00 weekly"]
 }
 
+test "the seventh day is missed if it ignores weekly overtime that took all of day 6" {
+  (activity, weekly) = (shifts(0, 6, 8h, 16h), rule("weekly", :weekly(40h)))
+  seventh: hours.Threshold = :consecutive_day(7, 0s, :within_week)
+  expect claimed(activity, [rule("seventh", seventh, :all_except(["weekly"])), weekly])
+    == ["5 8:00-16:00 weekly", "6 8:00-16:00 weekly"]
+  expect claimed(activity, [rule("seventh", seventh, :all), weekly])
+    == ["5 8:00-16:00 weekly", "6 8:00-16:00 seventh"]
+}
+
 test "a rule that ignores another can depend on activity from before its own run" {
   rules = [
     rule("weekly", :weekly(2h)),
