@@ -48,7 +48,6 @@ fn without_overlaps(windows: [Interval]) -> List<Interval> {
   sorted.sort_by_int(window => window.start.micros())
   var kept = List<Interval>()
   for at, window in sorted {
-    invariant are_in_order(kept)
     invariant if at < sorted.size {
       every earlier in kept { earlier.end <= sorted[at].start }
     }

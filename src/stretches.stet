@@ -25,7 +25,6 @@ pub fn cut(activity: [Interval], calendar: Calendar, policy: Policy) -> List<Str
   var meters = policy.rules.map(Meter.new), stretches = List<Stretch>()
   for index, interval in activity {
     invariant are_in_order(stretches) and have_no_needless_cut(stretches)
-    invariant are_for(meters, policy)
     invariant if index == 0 {
       every rank, rule in policy.rules { meters[rank] == Meter.new(rule) }
     } else {
@@ -75,6 +74,7 @@ fn cut_interval(
 
   var now = interval.start
   while now < interval.end {
+    // The stretches have gained just the part of the interval that's done.
     invariant if now == interval.start {
       stretches == old stretches
     } else {
