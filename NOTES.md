@@ -1,7 +1,7 @@
 # Notes
 
 ## Open questions
-- **What should a second set with the same name mean?** Here it's refused, as a rule's repeated name is. Replacing the first would lose its windows with no sign of it. The alternative is to merge the two, which a user can do today by joining the lists.
+- **Should time that an `:in_shift` rule ignores keep its shift going?** Here it doesn't: the rule takes that time as a break. Say that "over 8", with a longest break of 1 hour, ignores a rule that takes 12:00 to 14:00 of unbroken work from 06:00 to 20:00. It counts 6 hours twice, and gets nothing. If only a gap in the activity could end a shift, it would get 16:00 to 20:00, but only because the ignored hours were worked, which rule 4 forbids. That reading pays more, and needs an exception to rule 4.
 
 ## Rules that must always hold
 1. Every active minute gets exactly one class, and no idle minute gets any.
@@ -12,6 +12,7 @@
 6. The part of a report for a period has all of that period's time and no other, with the same classes and rules.
 7. No rule gets a minute outside its threshold's windows, or where its confinement bars it.
 8. A set that no rule names changes no answer.
+9. Where the days and weeks begin makes no difference to a shift's count. It may change which minutes another rule claims, and so which ones are ignored.
 
 ## Other rules
 - An interval or a window includes its start and not its end, and a boundary belongs to the period that it starts.
@@ -24,13 +25,15 @@
 - A week may start in the middle of a day. For a `:within_week` run, the rest of that day is day 1, and its time starts from zero.
 - A short-rest rule measures rest from the last minute that it counted, so ignored time lengthens a rest. Only real idle time makes the gap that starts a short rest, so ignored time in the middle of a shift never causes one.
 - A `:whole_shift` premium stops after ignored time that's as long as the minimum rest, even in the middle of a shift.
-- The first shift that's supplied is taken to follow a full rest.
+- The first shift that's supplied is taken to follow a full rest, and its `:in_shift` count starts from nothing.
+- An `:in_shift` count starts afresh after more than the longest break with no counted time, whether that time was idle, ignored or some of each. A break adds nothing to the count, and no boundary or window's edge restarts it.
 - The totals have every class of the policy, even at zero: the base class, and then the others by rank. Rules may share a class, with each other or with the base.
 - Touching intervals are joined before they're checked against the calendar, so an `OutsideCalendar` names the joined interval.
-- A policy is refused for a repeated name, ignoring an unknown rule or oneself, a negative duration, a day below 1, or a longest break that isn't shorter than the minimum rest.
+- A policy is refused for a repeated name, ignoring an unknown rule or oneself, a negative duration, a day below 1, or a short-rest rule's longest break that isn't shorter than its minimum rest. An `:in_shift` rule's longest break may be zero, or longer than its amount.
 - If the clocks skip or repeat the time at which a day starts, or a window starts or ends, it's read by the clocks as they were before the change.
 - For `calendar_in_zone`, a date means the day that starts on it. So if days start at 06:00 and `first` starts a week, 05:00 on that date is outside the calendar.
 - Windows may come in any order. Empty ones and exact repeats are dropped, and touching ones stay separate. A set may be empty, and different sets may overlap.
+- A second set with the same name is refused, and neither replaces the first nor is merged with it.
 - A set is refused for a repeated name, or else a backward window, or else two that overlap. The refusal names the set and those windows, and leaves the calendar as it was.
 - A clock change never causes a refusal. A window made from local clocks ends no later than the next one in its list starts, and is dropped if it has no time left.
 - For a window that reaches outside the years 0 to 9999, the clocks are taken not to change there.
