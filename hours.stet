@@ -1,5 +1,6 @@
-// Classifies every minute of activity under ranked daily, weekly, consecutive-day, short-rest and
-// window rules. Make a Policy and a Calendar, and pass them to `classify` with the activity.
+// Classifies every minute of activity under ranked daily, weekly, shift, consecutive-day,
+// short-rest and window rules. Make a Policy and a Calendar, and pass them to `classify` with the
+// activity.
 
 pub module
 

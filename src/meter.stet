@@ -40,7 +40,8 @@ internal inline fn Meter.reading(self, calendar: Calendar, at: Position) -> Read
   claim if result is :reached_for(left) | :short_by(left) { left > 0s }
 
   match @rule.threshold {
-    :daily(after) | :weekly(after) | :run_of_days(after, _) => @time_reading(after, calendar, at)
+    :daily(after) | :weekly(after) | :run_of_days(after, _) | :in_shift(after, _) =>
+      @time_reading(after, calendar, at)
     :consecutive_day(day, after, run) => {
       day_of_run = at.day - @first_day_of_run(run, at) + 1
       if day_of_run >= day { @time_reading(after, calendar, at) } else { :out_of_reach }
@@ -76,7 +77,7 @@ internal fn Meter.record(
   match @rule.threshold {
     :consecutive_day(_, _, run) => @run_began = @first_day_of_run(run, at)
     :short_rest(minimum, _, _) => @short_rest_began = @start_of_short_rest(minimum, at.now)
-    :daily(_) | :weekly(_) | :run_of_days(_, _) | :in_window(_, _) => {}
+    :daily(_) | :weekly(_) | :run_of_days(_, _) | :in_window(_, _) | :in_shift(_, _) => {}
   }
 
   @time = @time_counted(calendar, at) + (end - at.now)
@@ -84,8 +85,8 @@ internal fn Meter.record(
   @has_shift_ended = false
 }
 
-// Takes in a gap between two intervals. Ignored time isn't one, or it could turn unbroken activity
-// into two shifts with a short rest between them.
+// Takes in a gap between two intervals, for a short-rest rule. Ignored time isn't one, or it could
+// turn unbroken activity into two shifts with a short rest between them.
 internal fn Meter.record_gap(edit self, gap: Duration) {
   claim @has_recorded_gap(old self, gap)
 
@@ -109,6 +110,8 @@ inline fn Meter.time_counted(self, calendar: Calendar, at: Position) -> Duration
     :short_rest(_, _, _) => false
     :in_window(set, _) =>
       calendar.window_at(set, at.now) is some(window) and window.start < latest.end
+    // Ignored time is a break too. If it kept a shift going, it would bring the threshold closer.
+    :in_shift(_, longest_break) => at.now - latest.end <= longest_break
   }
 
   if still_applies { @time } else { 0s }

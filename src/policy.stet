@@ -19,6 +19,9 @@ pub type Threshold =
   // This much time in one window of the calendar's set with this name. Zero means all of the
   // window.
   | in_window(set: Text, after: Duration)
+  // This much time in one shift. Zero means all of the shift. A shift ends when the rule has
+  // counted nothing for longer than `longest_break`, so time that it ignores is a break too.
+  | in_shift(after: Duration, longest_break: Duration)
 
 // How much of a shift a short rest claims.
 pub type RestPremium =
@@ -114,6 +117,7 @@ pub spec fn is_in_range(threshold: Threshold) -> Bool {
     :daily(after) | :weekly(after) | :run_of_days(after, _) | :in_window(_, after) => after >= 0s
     :consecutive_day(day, after, _) => day >= 1 and after >= 0s
     :short_rest(minimum, longest_break, _) => 0s <= longest_break < minimum
+    :in_shift(after, longest_break) => after >= 0s and longest_break >= 0s
   }
 }
 
@@ -190,7 +194,7 @@ pub fn Policy.needs(self, period: Period) -> Bool {
     :daily(_) | :in_window(_, _) => period == :day
     :weekly(_) => period == :week
     :run_of_days(_, run) | :consecutive_day(_, _, run) => period == :day or run == :within_week
-    :short_rest(_, _, _) => false
+    :short_rest(_, _, _) | :in_shift(_, _) => false
   })
 }
 
@@ -266,10 +270,12 @@ fn threshold_problem(threshold: Threshold) -> RuleProblem? {
       if longest_break >= minimum { :break_as_long_as_rest } else { none }
     }
     :consecutive_day(day, _, _) if day < 1 => :day_below_one
+    :in_shift(_, longest_break) if longest_break < 0s => :negative_duration
     :daily(after)
       | :weekly(after)
       | :run_of_days(after, _)
       | :consecutive_day(_, after, _)
-      | :in_window(_, after) => if after < 0s { :negative_duration } else { none }
+      | :in_window(_, after)
+      | :in_shift(after, _) => if after < 0s { :negative_duration } else { none }
   }
 }

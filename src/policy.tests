@@ -43,6 +43,8 @@ test "a negative duration is refused" {
     :run_of_days(-1m, :within_week),
     :consecutive_day(7, -1m, :within_week),
     :in_window("nights", -1us),
+    :in_shift(-1us, 1h),
+    :in_shift(8h, -1us),
   )
   expect problem_with([Rule { ..daily(), threshold }]) == `the rule "daily" has a negative duration`
 }

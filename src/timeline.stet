@@ -18,7 +18,8 @@ internal const start_of_time = -(1 << 59)
 
 internal spec fn Timeline.has_reached(self, at: Position) -> Bool {
   match @rule.threshold {
-    :daily(after) | :weekly(after) | :run_of_days(after, _) => @progress(at) >= after.micros()
+    :daily(after) | :weekly(after) | :run_of_days(after, _) | :in_shift(after, _) =>
+      @progress(at) >= after.micros()
     :consecutive_day(day, after, run) =>
       at.day - @first_day_of_run(run, at) + 1 >= day and @progress(at) >= after.micros()
     :short_rest(minimum, _, applies) => any began: Int {
@@ -43,7 +44,17 @@ spec fn Timeline.count_start(self, at: Position) -> Int {
     :consecutive_day(_, _, run) => max(@run_limit(run, at), @day_start(at.day))
     :short_rest(_, _, _) => at.now.micros()
     :in_window(set, _) => (@calendar.window_around(set, at.now)?.start else at.now).micros()
+    :in_shift(_, longest_break) => @shift_start(longest_break.micros(), at.now.micros())
   }
+}
+
+// Goes back from `time` until nothing has been counted for more than the longest break.
+spec fn Timeline.shift_start(self, longest_break: Int, time: Int) -> Int {
+  claim result <= time
+  decreases time - start_of_time
+
+  if time <= start_of_time or @counts_none(time - longest_break - 1, time) { return time }
+  @shift_start(longest_break, time - 1)
 }
 
 internal spec fn Timeline.first_day_of_run(self, run: Run, at: Position) -> Int {

@@ -11,6 +11,7 @@ const periods_needed: List<(Threshold, List<Period>)> = [
   (:short_rest(10h, 1h, :until_rested), []),
   (:short_rest(10h, 1h, :whole_shift), []),
   (:in_window("nights", 0h), [:day]),
+  (:in_shift(8h, 1h), []),
 ]
 
 test "activity a microsecond past the days or the weeks is refused only if a rule needs them" {

@@ -60,7 +60,20 @@ fn has_reached(rule: Rule, past: [Tick], now: Tick, unit: Duration) -> Bool {
       is_short_of_rest(rule, past, minimum, longest_break, applies, unit)
     :in_window(set, after) => now.window(set) is some(window)
       and past.count(then => then.window(set) == window and counts(rule, then)) * unit >= after
+    :in_shift(after, longest_break) => time_in_shift(rule, past, longest_break, unit) >= after
   }
+}
+
+// Walks back to the first break that's too long, adding up the ticks that count.
+fn time_in_shift(rule: Rule, past: [Tick], longest_break: Duration, unit: Duration) -> Duration {
+  var time = 0s, pause = 0s
+  for _, then in reverse past {
+    if counts(rule, then) { time += unit }
+    pause = if counts(rule, then) { 0s } else { pause + unit }
+    if pause > longest_break { break }
+  }
+
+  time
 }
 
 // The day of each counted tick in the run that leads up to now.

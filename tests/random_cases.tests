@@ -72,11 +72,11 @@ fn add_random_windows(edit ticks: List<Tick>, edit rng: random.Rng) {
 
 fn random_set(edit rng: random.Rng) -> Text { model.set_names[rng.below(model.set_names.size)] }
 
-type Mix = without_windows | with_windows
+type Mix = without_windows | with_windows | with_windows_and_shifts
 
 fn random_case(mix: Mix, unit: Duration, edit rng: random.Rng) -> (List<Tick>, List<Rule>) {
   var ticks = random_ticks(edit rng), rules = random_rules(unit, edit rng)
-  if mix == :with_windows {
+  if mix != :without_windows {
     add_random_windows(edit ticks, edit rng)
     for edit rule in rules {
       if rng.below(3) == 0 {
@@ -87,6 +87,14 @@ fn random_case(mix: Mix, unit: Duration, edit rng: random.Rng) -> (List<Tick>, L
         0 => :inside(random_set(edit rng))
         1 => :outside(random_set(edit rng))
         else => none
+      }
+    }
+  }
+
+  if mix == :with_windows_and_shifts {
+    for edit rule in rules {
+      if rng.below(2) == 0 {
+        rule.threshold = :in_shift(rng.below(10) * unit, rng.below(5) * unit)
       }
     }
   }

@@ -84,6 +84,7 @@ internal spec fn carries_over(
     :short_rest(_, _, _) => false
     :in_window(set, _) =>
       calendar.window_around(set, later.now) is some(window) and window.start < end
+    :in_shift(_, longest_break) => later.now - end <= longest_break
   }
 }
 
