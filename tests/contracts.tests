@@ -1,8 +1,8 @@
-// Holidays, weekends and nights as contracts have them. Times are Chicago's, in 2027.
+// Holidays, weekends, nights and shifts as contracts have them. Times are Chicago's, in 2027.
 
 import hours {
-  Calendar, Counting, Interval, InvalidSet, MissingSet, OutsideCalendar, Policy, Rule, Threshold,
-  Weekday,
+  Calendar, Counting, Interval, InvalidRule, InvalidSet, MissingSet, OutsideCalendar, Policy, Rule,
+  Threshold, Weekday,
 }
 import time { Date, TimeOfDay }
 import tzdata
@@ -177,4 +177,105 @@ test "overlapping windows, a misnamed set and work beyond the days are refused" 
 
 test "an empty set of holidays leaves a total of zero" {
   expect totals(six_days(), holiday_week("holidays", []), holiday_rules()) == [40h, 0h, 14h]
+}
+
+fn over_8_a_shift(counts: Counting = :all) -> Rule { rule("over 8", :in_shift(8h, 1h), counts) }
+
+// From `start` on this day of January to `end` on the next.
+fn overnight(day: Int, start: Str, end: Str) -> Interval {
+  span("01-{day.zero_pad(2)} {start}", "01-{(day + 1).zero_pad(2)} {end}")
+}
+
+test "three 12-hour nights earn 12 hours of overtime, with or without days and weeks" {
+  work = [4, 6, 8].map(day => overnight(day, "19:00", "07:00"))
+  calendar = each(week_of("01-04"), Calendar.new())
+  expect totals(work, calendar, [over_8_a_shift()]) == [24h, 12h]
+  expect stretches(work, calendar, [over_8_a_shift()]) == [
+    "Mon 19:00-03:00 regular",
+    "Tue 03:00-07:00 over 8",
+    "Wed 19:00-03:00 regular",
+    "Thu 03:00-07:00 over 8",
+    "Fri 19:00-03:00 regular",
+    "Sat 03:00-07:00 over 8",
+  ]
+}
+
+test "exactly the longest break doesn't end a shift, and adds nothing to it" {
+  (first, calendar) = (overnight(4, "20:00", "01:00"), week_of("01-04"))
+  one_shift = [first, span("01-05 02:00", "01-05 07:00")]
+  expect totals(one_shift, calendar, [over_8_a_shift()]) == [8h, 2h]
+  expect stretches(one_shift, calendar, [over_8_a_shift()]).last() == "Tue 05:00-07:00 over 8"
+
+  two_shifts = [first, span("01-05 02:01", "01-05 07:00")]
+  expect totals(two_shifts, calendar, [over_8_a_shift()]) == [9h + 59m, 0h]
+}
+
+test "a shift's count runs on across the end of a week and a clock change" {
+  calendar = hours.calendar_in_zone(chicago(), date("01-10"), date("11-07"), :monday)
+  expect stretches([span("01-10 20:00", "01-11 06:00")], calendar, [over_8_a_shift()])
+    == ["Sun 20:00-04:00 regular", "Mon 04:00-06:00 over 8"]
+  expect stretches([span("11-06 22:00", "11-07 06:00")], calendar, [over_8_a_shift()])
+    == ["Sat 22:00-05:00 regular", "Sun 05:00-06:00 over 8"]
+  expect totals([span("03-13 22:00", "03-14 07:00")], calendar, [over_8_a_shift()]) == [8h, 0h]
+}
+
+test "weekly overtime can ignore overtime by the shift" {
+  rules = [
+    rule("over 12", :in_shift(12h, 1h)),
+    over_8_a_shift(),
+    rule("over 40", :weekly(40h), :unclaimed),
+  ]
+
+  nights = List.filled_by(5, day => overnight(4 + day, "18:00", "08:00"))
+  work = nights + [span("01-09 18:00", "01-09 23:00")]
+  mornings = ["Tue", "Wed", "Thu", "Fri", "Sat"].flat_map(day => [
+    "{day} 02:00-06:00 over 8",
+    "{day} 06:00-08:00 over 12",
+  ])
+  expect totals(work, week_of("01-04"), rules) == [40h, 10h, 20h, 5h]
+  expect stretches(work, week_of("01-04"), rules).filter(line => not line.ends_with("regular"))
+    == mornings + ["Sat 18:00-23:00 over 40"]
+}
+
+test "a holiday brings a shift's overtime closer only if it's counted" {
+  (work, calendar) = ([overnight(18, "20:00", "10:00")], holiday_week("holidays", ["01-18"]))
+  expect stretches(work, calendar, [holiday(), over_8_a_shift(:all_except(["holiday"]))])
+    == ["Mon 20:00-00:00 holiday", "Tue 00:00-08:00 regular", "Tue 08:00-10:00 over 8"]
+  expect stretches(work, calendar, [holiday(), over_8_a_shift()])
+    == ["Mon 20:00-00:00 holiday", "Tue 00:00-04:00 regular", "Tue 04:00-10:00 over 8"]
+}
+
+test "a shift rule that's confined to nights counts the afternoon, and needs days" {
+  rules = [Rule { ..over_8_a_shift(), confined: :inside("nights") }]
+  (interval, calendar) = (overnight(4, "12:00", "08:00"), week_with_nights("01-04"))
+  expect totals([interval], calendar, rules) == [12h, 8h]
+  expect stretches([interval], calendar, rules)
+    == ["Mon 12:00-22:00 regular", "Mon 22:00-06:00 over 8", "Tue 06:00-08:00 regular"]
+
+  var no_days = Calendar.new(weeks: calendar.weeks)
+  no_days.add_set("nights", calendar.sets["nights"])
+  expect totals([interval], no_days, rules) fails OutsideCalendar { interval, period: :day }
+}
+
+test "a split day is one shift only if the longest break spans it" {
+  work = [span("01-04 06:00", "01-04 12:00"), span("01-04 14:00", "01-04 20:00")]
+  (daily, calendar) = (rule("daily", :daily(8h)), week_of("01-04"))
+  expect totals(work, calendar, [over_8_a_shift(), daily]) == [8h, 0h, 4h]
+  expect stretches(work, calendar, [over_8_a_shift(), daily]).last() == "Mon 16:00-20:00 daily"
+
+  spanning = rule("over 8", :in_shift(8h, 10h))
+  expect totals(work, calendar, [spanning, daily]) == [8h, 4h, 0h]
+  expect stretches(work, calendar, [spanning, daily]).last() == "Mon 16:00-20:00 over 8"
+}
+
+test "an amount of zero is all of the shift, and a negative amount or break is refused" {
+  work = [span("01-04 06:00", "01-04 12:00")]
+  expect stretches(work, week_of("01-04"), [rule("all", :in_shift(0h, 1h))])
+    == ["Mon 06:00-12:00 all"]
+
+  threshold: Threshold = each(:in_shift(-1m, 1h), :in_shift(8h, -1m))
+  expect Policy.new([over_8_a_shift(), rule("negative", threshold)]) fails InvalidRule {
+    name: "negative",
+    problem: :negative_duration,
+  }
 }
