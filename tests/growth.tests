@@ -29,6 +29,7 @@ fn every_kind_of_rule() -> List<Rule> {
     rule("weekly", :weekly(40h), :all_except(["daily"])),
     rule("rest", :short_rest(15h, 1h, :until_rested), :unclaimed),
     rule("run", :run_of_days(1000h, :across_weeks)),
+    rule("shift", :in_shift(9h, 15h), :all_except(["seventh"])),
   ]
 }
 
