@@ -1,9 +1,10 @@
 // Rules that compare two calls. This file is only here for its proofs.
 
 import ./hours { Calendar, Interval, Policy, Report, Rule, classify }
+import ./src/crossings { goes_to_rank_or_above }
 import ./src/independence {
-  agree_on_named_sets, agree_where_needed, labels_decide_stretches, leaves_out_ignored,
-  rule_keeps_its_time, rules_leave_no_choice,
+  agree_on_named_sets, agree_where_needed, ignores_same_time, labels_decide_stretches,
+  leaves_out_ignored, rule_keeps_its_time, rules_leave_no_choice, shift_keeps_its_time,
 }
 import ./src/intervals { is_active, is_well_formed, join_touching, joined_form_is_unique }
 import ./src/report { micros_within, periods_add_up }
@@ -75,6 +76,39 @@ pub proof fn unneeded_boundaries_change_nothing(
     }
   } by {
     rules_leave_no_choice(report.stretches, other.stretches, calendar, other_calendar, policy, time)
+  }
+}
+
+// Where the days and weeks begin makes no difference to a shift's count, even if other rules need
+// them. What a shift rule gets with one calendar goes to it, or to a rule above it, with any other.
+// If it ignores another rule, the boundaries could change which time that is, so it has to be the
+// same.
+pub proof fn boundaries_never_change_a_shift(
+  activity: [Interval],
+  calendar: Calendar,
+  other_calendar: Calendar,
+  policy: Policy,
+  rank: Int,
+  report: Report,
+  other: Report,
+) {
+  require 0 <= rank < policy.rules.size
+
+  rule = policy.rules[rank]
+
+  require rule.threshold is :in_shift(_, _), agree_on_named_sets(calendar, other_calendar, [rule])
+  require classify(activity, calendar, policy) == report
+  require classify(activity, other_calendar, policy) == other
+  require rule.counts is :all or ignores_same_time(rule, report.stretches, other.stretches)
+
+  claim every moment: Moment {
+    if goes_to(report.stretches, moment.micros(), rule.name) {
+      goes_to_rank_or_above(other.stretches, moment, policy.rules, rank)
+    }
+  } by {
+    shift_keeps_its_time(
+      report.stretches, other.stretches, calendar, other_calendar, policy.rules, rank, moment,
+    )
   }
 }
 

@@ -36,6 +36,17 @@ internal spec fn ranks_at_least(claimant: Text?, rules: [Rule], rank: Int) -> Bo
   any higher, rule in rules { higher <= rank and claimant == rule.name }
 }
 
+pub spec fn goes_to_rank_or_above(
+  stretches: [Stretch],
+  moment: Moment,
+  rules: [Rule],
+  rank: Int,
+) -> Bool {
+  any claimant: Text? {
+    goes_to(stretches, moment.micros(), claimant) and ranks_at_least(claimant, rules, rank)
+  }
+}
+
 // This reads the calendar's sets for itself, so that a slip in how a window is found would show.
 pub spec fn keeps_to_its_windows(stretches: [Stretch], calendar: Calendar, rule: Rule) -> Bool {
   every moment: Moment {

@@ -1,7 +1,7 @@
 // What a rule's time doesn't depend on. None of this is compiled.
 
 import ./calendar { Calendar }
-import ./crossings { is_obeyed, obey_rules, ranks_at_least }
+import ./crossings { goes_to_rank_or_above, is_obeyed, obey_rules, ranks_at_least }
 import ./intervals { Interval, is_active }
 import ./policy { Policy, Rule, is_in_range, is_needed, is_told_to_ignore, names_set }
 import ./stretches { Stretch, are_in_order, has_class_of_rule, have_no_needless_cut, is_classified }
@@ -60,6 +60,51 @@ pub spec fn agree_on_named_sets(a: Calendar, b: Calendar, rules: [Rule]) -> Bool
       if names_set(rule, set) { a.sets.get(set) == b.sets.get(set) }
     }
   }
+}
+
+pub spec fn ignores_same_time(rule: Rule, a: [Stretch], b: [Stretch]) -> Bool {
+  every time: Int { is_ignored(rule, a, time) == is_ignored(rule, b, time) }
+}
+
+spec fn is_ignored(rule: Rule, stretches: [Stretch], time: Int) -> Bool {
+  any claimant: Text? {
+    goes_to(stretches, time, claimant) and is_told_to_ignore(rule, claimant)
+  }
+}
+
+pub proof fn shift_keeps_its_time(
+  a: List<Stretch>,
+  b: List<Stretch>,
+  calendar_a: Calendar,
+  calendar_b: Calendar,
+  rules: [Rule],
+  rank: Int,
+  now: Moment,
+) {
+  require 0 <= rank < rules.size
+
+  rule = rules[rank]
+
+  require rule.threshold is :in_shift(_, _), is_in_range(rule.threshold)
+  require agree_on_named_sets(calendar_a, calendar_b, [rule])
+  require obey_rules(a, calendar_a, rules), obey_rules(b, calendar_b, rules)
+  require are_in_order(a), are_in_order(b), ignores_same_time(rule, a, b)
+  require every moment: Moment { is_classified(a, moment) == is_classified(b, moment) }
+  require goes_to(a, now.micros(), rule.name)
+
+  claim goes_to_rank_or_above(b, now, rules, rank)
+
+  first = Timeline { stretches: a, calendar: calendar_a, rule }
+  second = Timeline { stretches: b, calendar: calendar_b, rule }
+  prove every time: Int { first.is_active(time) == second.is_active(time) } by {
+    if start_of_time <= time <= Int.max_value() and Moment.checked_from_micros(time) is some(then) {
+      prove is_classified(a, then) == first.is_active(time)
+      prove is_classified(b, then) == second.is_active(time)
+    }
+  }
+
+  prove every time: Int { first.counts(time) == second.counts(time) }
+  only_counted_time_matters(first, second, calendar_a.position(now), calendar_b.position(now))
 }
 
 // There's only one way to obey the rules, since the time before each moment decides who gets it.
