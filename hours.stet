@@ -82,6 +82,15 @@ pub fn classify(activity: [Interval], calendar: Calendar, policy: Policy) -> Rep
     crossings.obeyed_rules_keep_to_windows(result.stretches, calendar, policy.rules)
   }
 
+  // A shift rule gets nothing until its amount has passed since a gap that's longer than its
+  // longest break. If it counts everything and isn't confined, unbroken activity beyond its amount
+  // goes to it or to a rule above it.
+  claim if succeeds {
+    crossings.keep_to_their_shifts(result.stretches, calendar, policy.rules)
+  } by {
+    crossings.obeyed_rules_keep_to_shifts(result.stretches, calendar, policy.rules)
+  }
+
   claim if succeeds {
     every stretch in result.stretches { stretches.has_class_of_rule(stretch, policy) }
   }

@@ -4,9 +4,9 @@
 import ./calendar { Calendar, Position }
 import ./intervals { is_active }
 import ./meter { Meter, gap_keeps_step, reading_holds, record_keeps_step }
-import ./policy { Policy, Rule, is_barred, is_told_to_ignore, sees_no_edge }
+import ./policy { Policy, Rule, is_barred, is_in_range, is_told_to_ignore, sees_no_edge }
 import ./stretches { Stretch, are_in_order }
-import ./timeline { Timeline, goes_to }
+import ./timeline { Timeline, goes_to, shift_progress_is_bounded }
 
 pub spec fn obey_rules(stretches: [Stretch], calendar: Calendar, rules: [Rule]) -> Bool {
   every rank, rule in rules {
@@ -79,6 +79,66 @@ pub proof fn obeyed_rules_keep_to_windows(
   } by {
     at = calendar.position(moment)
     prove is_obeyed(Timeline { stretches, calendar, rule }, rules, rank, at)
+  }
+}
+
+// This looks for gaps and unbroken activity for itself, so that a slip in where a shift starts
+// would show.
+pub spec fn keep_to_their_shifts(stretches: [Stretch], calendar: Calendar, rules: [Rule]) -> Bool {
+  every rank, rule in rules {
+    every start: Moment {
+      every now: Moment {
+        if start <= now {
+          is_neither_early_nor_late(Timeline { stretches, calendar, rule }, rules, rank, start, now)
+        }
+      }
+    }
+  }
+}
+
+spec fn is_neither_early_nor_late(
+  timeline: Timeline,
+  rules: [Rule],
+  rank: Int,
+  start: Moment,
+  now: Moment,
+) -> Bool {
+  rule = timeline.rule
+  :in_shift(after, longest_break) = rule.threshold else return true
+  (from, to) = (start.micros(), now.micros())
+  if to - from < after.micros() {
+    if timeline.is_idle(from - longest_break.micros() - 1, from) {
+      not goes_to(timeline.stretches, to, rule.name)
+    }
+  } else {
+    is_unbroken = every time in from..=to { timeline.is_active(time) }
+    if is_unbroken and rule.counts is :all and rule.confined is none {
+      goes_to_rank_or_above(timeline.stretches, now, rules, rank)
+    }
+  }
+}
+
+pub proof fn obeyed_rules_keep_to_shifts(
+  stretches: List<Stretch>,
+  calendar: Calendar,
+  rules: [Rule],
+) {
+  require obey_rules(stretches, calendar, rules)
+  require every rule in rules { is_in_range(rule.threshold) }
+  claim keep_to_their_shifts(stretches, calendar, rules)
+
+  prove every rank, rule in rules {
+    every start: Moment {
+      every now: Moment {
+        if start <= now {
+          is_neither_early_nor_late(Timeline { stretches, calendar, rule }, rules, rank, start, now)
+        }
+      }
+    }
+  } by {
+    (timeline, at) = (Timeline { stretches, calendar, rule }, calendar.position(now))
+    prove is_obeyed(timeline, rules, rank, at)
+    shift_progress_is_bounded(timeline, start, at)
   }
 }
 

@@ -4,7 +4,7 @@
 //
 // Times are in microseconds here, and a span includes `from` but not `to`.
 
-part proofs/timeline, proofs/rests
+part proofs/timeline, proofs/rests, proofs/shifts
 
 import ./calendar { Calendar, Position }
 import ./policy { Rule, Run, Threshold, depends_on, is_in_range, is_told_to_ignore, sees_no_edge }
