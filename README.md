@@ -1,6 +1,6 @@
 # hours
 
-A Stet package that classifies every minute of a person's or a rented machine's activity under daily, weekly, consecutive-day and short-rest rules, and rules for holidays, weekends and nights. You supply intervals, period boundaries and ranked rules. It cuts the intervals at the exact crossing points, and returns labeled stretches, the rule behind each, and a total for each class.
+A Stet package that classifies every minute of a person's or a rented machine's activity under daily, weekly, shift, consecutive-day and short-rest rules, and rules for holidays, weekends and nights. You supply intervals, period boundaries and ranked rules. It cuts the intervals at the exact crossing points, and returns labeled stretches, the rule behind each, and a total for each class.
 
 Add it to your program with `stet add PATH/TO/THIS/FOLDER local/hours`.
 
@@ -40,7 +40,7 @@ regular: 2400 min
 overtime: 840 min
 ```
 
-[demo/main.stet](demo/main.stet) uses every kind of rule that needs no windows, for a nurse and for a rented excavator. Build it with `stet build demo/main.stet -o tmp/demo`.
+[demo/main.stet](demo/main.stet) uses every kind of rule that needs no windows, for a nurse, a night guard and a rented excavator. Build it with `stet build demo/main.stet -o tmp/demo`.
 
 ## Rules
 Each minute goes to the first rule in the list that's allowed there and has reached its threshold, so put "over 12" above "over 8". If there's none, it has the policy's `base_class`, which is "regular" by default.
@@ -49,10 +49,13 @@ Each minute goes to the first rule in the list that's allowed there and has reac
 |-|-|
 | `:daily(8h)` | after 8 hours in a day |
 | `:weekly(40h)` | after 40 hours in a week |
+| `:in_shift(after: 8h, longest_break: 1h)` | after 8 hours in one shift, which a gap of more than 1 hour ends. With `after: 0h`, for all of it |
 | `:consecutive_day(day: 7, after: 0h, run: :within_week)` | on the 7th day in a row and any later one, after that much time in the day |
 | `:run_of_days(after: 60h, run: :across_weeks)` | after 60 hours without a day off |
 | `:short_rest(minimum: 10h, longest_break: 1h, applies: :until_rested)` | after a gap of more than 1 hour and less than 10, until the 10 hours are up, or with `:whole_shift` until that shift ends |
 | `:in_window(set: "holidays", after: 8h)` | after 8 hours in one window of that set, until the window ends. With `0h`, for all of it |
+
+**For overtime on nights, use `:in_shift`.** A night from 19:00 to 07:00 earns nothing under `:daily(8h)`, because midnight cuts it in two. A shift's count runs on across days, weeks and the edges of windows, and its breaks add nothing to it. The rule needs no days or weeks in the calendar, unless it's confined to a set.
 
 Each rule says which minutes go toward its threshold. Unclaimed minutes and its own always do.
 
@@ -62,12 +65,13 @@ Each rule says which minutes go toward its threshold. Unclaimed minutes and its 
 | `:unclaimed` | are ignored, whether those rules rank higher or lower |
 | `:all_except(["over 8 a day"])` | are ignored if the rule has one of these names |
 
-What matters is the rule that got the minute. So if "over 12 a day" ranks above "over 8 a day", name both to ignore all daily overtime. A short-rest rule takes the time that it ignores as rest, and enough of that ends a `:whole_shift` premium before the shift does.
+What matters is the rule that got the minute. So if "over 12 a day" ranks above "over 8 a day", name both to ignore all daily overtime. A short-rest rule takes the time that it ignores as rest, and enough of that ends a `:whole_shift` premium before the shift does. An `:in_shift` rule takes it as a break.
 
-### Two policies that quietly underpay
-Neither is refused, and `counts: :unclaimed` is enough to write either.
+### Three policies that quietly underpay
+None is refused, and `counts: :unclaimed` is enough to write any of them.
 - **An "over 12" that ignores "over 8" never fires.** Every minute after the eighth hour goes to "over 8", so its count stays at 8 hours. Instead, give "over 12" `counts: :all`, and rank it above "over 8".
 - **A seventh-day rule that ignores weekly overtime misses when that took all of day 6.** A day with only ignored minutes ends a run, as a day off does. Ignoring a holiday rule does the same. Instead, give the seventh-day rule `counts: :all`, and rank it above the weekly rule.
+- **An `:in_shift` rule starts again after ignored time that's longer than its longest break.** If it ignores a night premium from 22:00 to 06:00, then work from 16:00 to 10:00 is 6 hours and 4 to it, and never over 8. Instead, give it `counts: :all`.
 
 Counting a minute never pays it twice, since it still has just one class.
 
@@ -138,21 +142,23 @@ A set is taken to be complete for the calendar's days, so a rule that names one 
 | `classify(activity, calendar, policy)` | Returns a `Report` for one person or machine | `ActivityError`, `MissingSet`, `OutsideCalendar` |
 | `report.during(period)` | Keeps just one day or pay period | |
 
-Rules know only the activity that you pass. For a pay period, also pass the earlier part of its first day and week, the run that it starts in, the shift before it, and the earlier part of any window that it starts in, such as last night or this weekend. Then use `during`. The calendar's days and its sets, holidays included, have to cover that earlier time too.
+Rules know only the activity that you pass. For a pay period, also pass the earlier part of its first day and week, the run that it starts in, the shift before it, and the earlier part of any window that it starts in, such as last night or this weekend. For an `:in_shift` rule, pass the earlier part of the shift that it starts in, back to a gap that's longer than the rule's longest break, even if the period starts during a break. Then use `during`. The calendar's days and its sets, holidays included, have to cover that earlier time too.
 
-That may not be enough if a rule ignores another, since what it counts then depends on how that earlier time was classified. For such a policy, go back to a gap in the activity that takes in a whole day off, the start of a week and a full rest, and that no window of an `:in_window` rule reaches across.
+That may not be enough if a rule ignores another, since what it counts then depends on how that earlier time was classified. For such a policy, go back to a gap in the activity that takes in a whole day off, the start of a week and a full rest, that's longer than every `:in_shift` rule's longest break, and that no window of an `:in_window` rule reaches across.
 
 ## What's proved
 For every input to `classify`, to the microsecond:
 - Every active moment is in exactly one stretch, and no idle moment is in any. A stretch has the class of the rule that it names, or else the base class. Two stretches that touch never have the same rule.
 - There's a total for each of the policy's classes, and for no other. It's the length of that class's stretches, and the totals add up to the time supplied.
 - Splitting intervals into touching pieces, or reordering them, gives the same report.
-- A rule of any of the six kinds gets time only while its threshold is reached and its confinement allows it. For all of that while, the time goes to it or to a rule above it.
+- A rule of any of the seven kinds gets time only while its threshold is reached and its confinement allows it. For all of that while, the time goes to it or to a rule above it.
 - No rule gets a moment outside its threshold's windows, or where its confinement bars it.
+- After a gap that's longer than its longest break, an `:in_shift` rule gets nothing until its amount of time has passed. If it counts everything and isn't confined, unbroken activity beyond that amount goes to it or to a rule above it.
 - A rule of any kind owes nothing to time that it's told to ignore. If that time had never been worked, and it were the only rule, it would still get every moment that it got. With other rules beside it, ignored time can still change which of them gets a later minute, and so whether that minute counts.
 - The call ends. It refuses exactly when activity is backward or overlaps, or else a rule names a set that the calendar lacks, or else some activity lies outside the days or weeks that the rules need. Daily, consecutive-day and run-of-days rules need days, as does any rule that names a set. Weekly rules and `:within_week` runs need weeks.
 - A refusal names what's really at fault: an interval that's backward, two that overlap, a rule and the missing set that it names, or activity that the needed days or weeks don't cover.
 - Boundaries that no rule needs can't change which rule gets any moment.
+- A moment that an `:in_shift` rule gets would go to it, or to a rule above it, wherever the days and weeks began, even if other rules need them. If it ignores another rule, that's proved only where both calendars have it ignore the same time.
 - Sets that no rule names change neither the stretches and totals, nor whether the call is refused.
 
 For the other calls:
@@ -165,11 +171,12 @@ For the other calls:
 The proofs stop at what "reached" means. [src/timeline.stet](src/timeline.stet) defines that from the finished stretches, apart from the code that cuts them, and no proof can show that it's what your contract means. The claims are in [hours.stet](hours.stet), on the types and functions in src/, and for those that compare calls, in [proved.stet](proved.stet). They say nothing of a call that runs out of memory.
 
 ## What's only tested
-- That "reached" means what the table of rules says. Besides examples, 1,000 random policies without windows and 1,000 with them are compared with a separate model, once in steps of a minute and once in steps of a microsecond, both whole and through `during`.
+- That "reached" means what the table of rules says. Besides examples, 1,000 random policies without windows, 1,000 with them and 1,000 with both windows and `:in_shift` rules are compared with a separate model, once in steps of a minute and once in steps of a microsecond, both whole and through `during`.
 - `calendar_in_zone`, and that `windows_on_dates` and `windows_on_weekdays` make the right windows. The proofs take a calendar's boundaries and windows as they come.
 - Which rule and problem `Policy.new` names when it refuses a policy, which of several missing sets is named, and the words of every refusal.
 - That the totals from `classify` are in order of rank.
-- Speed: a million shifts can be classified, even with a window every night, and a long report can be read a period at a time.
+- Speed: a million shifts can be classified, even with a window every night or an `:in_shift` count that never starts again, and a long report can be read a period at a time.
+- That the advice on a pay period's history is enough, on a few examples.
 - That the examples on this page run, and print what it shows.
 
 ## What's checked at run time

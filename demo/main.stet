@@ -1,6 +1,6 @@
-// A program that uses the package, for a nurse's week and for a rented excavator's.
+// A program that uses the package, for the weeks of a nurse, a night guard and a rented excavator.
 
-import hours { Interval, Policy, Report, Rule }
+import hours { Interval, Policy, Report, Rule, Threshold }
 import time { Date }
 import tzdata
 import zone { Zone }
@@ -36,6 +36,12 @@ fn nurse_policy() -> Policy {
       counts: :all,
     },
   ])
+}
+
+// Midnight would cut each night in two for a daily rule.
+fn guard_policy() -> Policy {
+  threshold: Threshold = :in_shift(after: 8h, longest_break: 1h)
+  Policy.new([Rule { name: "over 8 a shift", class: "overtime", threshold, counts: :all }])
 }
 
 fn excavator_policy() -> Policy {
@@ -96,6 +102,14 @@ fn main() {
   ]
 
   print_report("Nurse", hours.classify(nurse, week, nurse_policy()), pacific)
+
+  guard = [
+    shift(pacific, "04 19:00", "05 07:00"),
+    shift(pacific, "06 19:00", "07 01:00"),
+    shift(pacific, "07 01:30", "07 07:00"),
+  ]
+
+  print_report("Night guard", hours.classify(guard, week, guard_policy()), pacific)
 
   excavator = [
     shift(pacific, "04 06:00", "04 17:00"),

@@ -1,6 +1,6 @@
 import system { FakeLog, FakeStdout }
 
-test "the demo prints both weeks" {
+test "the demo prints all three weeks" {
   var stdout = FakeStdout.new()
   code = with Console = edit stdout, Log = FakeLog.new() { main() }
   expect code == 0
@@ -22,6 +22,14 @@ test "the demo prints both weeks" {
       Total             2:45  double
       Total            13:00  overtime
       Total             2:00  short rest
+    Night guard
+      Mon 19:00-03:00   8:00  regular
+      Tue 03:00-07:00   4:00  overtime (over 8 a shift)
+      Wed 19:00-01:00   6:00  regular
+      Thu 01:30-03:30   2:00  regular
+      Thu 03:30-07:00   3:30  overtime (over 8 a shift)
+      Total            16:00  regular
+      Total             7:30  overtime
     Excavator
       Mon 06:00-14:00   8:00  included
       Mon 14:00-17:00   3:00  second shift (over 8 a day)

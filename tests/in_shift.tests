@@ -1,5 +1,5 @@
-import hours { Calendar, Counting, Rule }
-import ./helpers { claimed, claimed_exactly, rule, shift, shifts, three_weeks_with }
+import hours { Calendar, Counting, Interval, Policy, Rule }
+import ./helpers { at, claimed, claimed_exactly, rule, shift, shifts, three_weeks_with }
 
 fn over_8(counts: Counting = :all) -> Rule {
   rule("over 8", :in_shift(after: 8h, longest_break: 1h), counts)
@@ -57,4 +57,20 @@ test "time where the rule is barred still counts, and keeps the shift going" {
   off_peak = Rule { ..over_8(), confined: :outside("peak") }
   expect claimed([shift(0, 6h, 20h)], [off_peak], peak_from_noon_to(16h))
     == ["0 16:00-20:00 over 8"]
+}
+
+test "overtime is missed if the rule ignores a night premium in the middle of the shift" {
+  calendar = three_weeks_with("nights", shifts(-1, 20, 22h, 30h))
+  (activity, night) = ([shift(0, 16h, 34h)], rule("night", :in_window("nights", 0h)))
+  expect claimed(activity, [night, over_8(:unclaimed)], calendar) == ["0 22:00-30:00 night"]
+  expect claimed(activity, [night, over_8(:all)], calendar)
+    == ["0 22:00-30:00 night", "1 6:00-10:00 over 8"]
+}
+
+test "a pay period needs all of the shift that it starts in, even during a break, and no more" {
+  history = [shift(6, 6h, 14h), shift(6, 16h, 19h), shift(6, 20h, 23h + 30m)]
+  (first, premium) = each((0, 4h), (1, 4h), (2, 1h))
+  activity = history[first..] + [shift(7, 30m, 6h)]
+  report = hours.classify(activity, Calendar.new(), Policy.new([over_8()]))
+  expect report.during(Interval { start: at(7), end: at(14) }).totals["premium"] == premium
 }
