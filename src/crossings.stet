@@ -137,7 +137,6 @@ pub proof fn obeyed_rules_keep_to_shifts(
     }
   } by {
     (timeline, at) = (Timeline { stretches, calendar, rule }, calendar.position(now))
-    prove is_obeyed(timeline, rules, rank, at)
     shift_progress_is_bounded(timeline, start, at)
   }
 }

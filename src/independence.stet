@@ -99,10 +99,10 @@ pub proof fn shift_keeps_its_time(
   prove every time: Int { first.is_active(time) == second.is_active(time) } by {
     if start_of_time <= time <= Int.max_value() and Moment.checked_from_micros(time) is some(then) {
       prove is_classified(a, then) == first.is_active(time)
-      prove is_classified(b, then) == second.is_active(time)
     }
   }
 
+  // Both have the same activity, and the rule ignores the same part of it.
   prove every time: Int { first.counts(time) == second.counts(time) }
   only_counted_time_matters(first, second, calendar_a.position(now), calendar_b.position(now))
 }

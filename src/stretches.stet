@@ -32,6 +32,8 @@ pub fn cut(activity: [Interval], calendar: Calendar, policy: Policy) -> List<Str
     }
 
     invariant stretches.last()?.end == activity[..index].last()?.end
+
+    // Just the intervals that are done have been classified.
     invariant every moment: Moment {
       is_classified(stretches, moment) == is_active(activity[..index], moment)
     }

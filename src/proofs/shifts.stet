@@ -16,7 +16,6 @@ internal proof fn shift_progress_is_bounded(timeline: Timeline, start: Moment, a
 
   if timeline.rule.threshold is :in_shift(_, longest_break) {
     shift_start_is_bounded(timeline, longest_break.micros(), from, now)
-    count_goes_on(timeline, timeline.count_start(at), from, now)
   }
 }
 
