@@ -147,28 +147,37 @@ Rules know only the activity that you pass. For a pay period, also pass the earl
 That may not be enough if a rule ignores another, since what it counts then depends on how that earlier time was classified. For such a policy, go back to a gap in the activity that takes in a whole day off, the start of a week and a full rest, that's longer than every `:in_shift` rule's longest break, and that no window of an `:in_window` rule reaches across.
 
 ## What's proved
-For every input to `classify`, to the microsecond:
+These hold for every input to `classify`, to the microsecond.
+
+Time and totals:
 - Every active moment is in exactly one stretch, and no idle moment is in any. A stretch has the class of the rule that it names, or else the base class. Two stretches that touch never have the same rule.
 - There's a total for each of the policy's classes, and for no other. It's the length of that class's stretches, and the totals add up to the time supplied.
 - Splitting intervals into touching pieces, or reordering them, gives the same report.
-- A rule of any of the seven kinds gets time only while its threshold is reached and its confinement allows it. For all of that while, the time goes to it or to a rule above it.
+
+Which rule gets a moment:
+- Each active moment goes to the highest-ranked rule that has reached its threshold and is allowed there by its confinement, or else to no rule. The proofs take "reached" as [src/timeline.stet](src/timeline.stet) defines it. That this matches the table of rules is only tested.
 - No rule gets a moment outside its threshold's windows, or where its confinement bars it.
-- After a gap that's longer than its longest break, an `:in_shift` rule gets nothing until its amount of time has passed. If it counts everything and isn't confined, unbroken activity beyond that amount goes to it or to a rule above it.
-- A rule of any kind owes nothing to time that it's told to ignore. If that time had never been worked, and it were the only rule, it would still get every moment that it got. With other rules beside it, ignored time can still change which of them gets a later minute, and so whether that minute counts.
-- The call ends. It refuses exactly when activity is backward or overlaps, or else a rule names a set that the calendar lacks, or else some activity lies outside the days or weeks that the rules need. Daily, consecutive-day and run-of-days rules need days, as does any rule that names a set. Weekly rules and `:within_week` runs need weeks.
-- A refusal names what's really at fault: an interval that's backward, two that overlap, a rule and the missing set that it names, or activity that the needed days or weeks don't cover.
-- Boundaries that no rule needs can't change which rule gets any moment.
-- A moment that an `:in_shift` rule gets would go to it, or to a rule above it, wherever the days and weeks began, even if other rules need them. If it ignores another rule, that's proved only where both calendars have it ignore the same time.
-- Sets that no rule names change neither the stretches and totals, nor whether the call is refused.
+- Ignored time never counts toward a rule's threshold: every moment that a rule gets, it would also get as the only rule, with the ignored time never worked. Ignored time can still change which other rule gets a later minute, and so whether that minute counts.
+- After a gap that's longer than its longest break, an `:in_shift(after: 8h, …)` rule gets nothing for at least 8 hours, and likewise for any amount.
+- If an `:in_shift` rule has `counts: :all` and isn't confined, unbroken activity beyond its amount goes to it or to a rule above it.
+- If an `:in_shift` rule has `counts: :all`, moving the starts of days and weeks can lose it a moment only to a rule above it. A rule that ignores another has this promise only while the ignored time stays the same. If it ignores a daily rule, moving the start of the day can cost it all of a shift's overtime.
+- Days or weeks that no rule needs can't change which rule gets any moment.
+- Sets that no rule names change neither the report, nor whether the call is refused.
+
+Refusals:
+- The call always ends, and refuses exactly when there's one of these faults. It reports the first that applies, and what it names is really at fault:
+  1. An interval is backward, or two overlap.
+  2. A rule names a set that the calendar lacks.
+  3. Some activity is outside the days or weeks that the rules need. Daily, consecutive-day and run-of-days rules need days, as does any rule that names a set. Weekly rules and `:within_week` runs need weeks.
 
 For the other calls:
 - `during` keeps all of the period's time and no other, with the same classes and rules. It has a total for each of the report's classes, in the same order, which is that class's time in the period. The totals of two touching periods add up to those of the whole.
-- `Policy.new` keeps the rules and the base class as given, and refuses exactly the policies that NOTES.md says it does.
+- `Policy.new` keeps the rules and the base class as given. It refuses exactly the policies that have a repeated name, a rule that ignores itself or an unknown rule, a negative duration, a day below 1, or a short-rest rule whose longest break isn't shorter than its minimum.
 - `Calendar.new` keeps just the boundaries given, in order and once each.
 - `add_set` keeps just the windows given that aren't empty, in order and once each, and leaves the days, weeks and other sets alone. It refuses exactly a name that's taken, a backward window, or two different windows that overlap. It then names the set and what's really at fault, and changes nothing.
-- No window from `windows_on_dates` or `windows_on_weekdays` is backward or overlaps a different one from the same call, whatever the clocks do.
+- The windows from one call of `windows_on_dates` or `windows_on_weekdays` are never refused as backward or overlapping, whatever the clocks do. If you put two calls' windows in one set, a clock change can make them overlap.
 
-The proofs stop at what "reached" means. [src/timeline.stet](src/timeline.stet) defines that from the finished stretches, apart from the code that cuts them, and no proof can show that it's what your contract means. The claims are in [hours.stet](hours.stet), on the types and functions in src/, and for those that compare calls, in [proved.stet](proved.stet). They say nothing of a call that runs out of memory.
+No proof can show that a policy is what your contract means, or that you passed enough history and every window. The claims are in [hours.stet](hours.stet), on the types and functions in src/, and for those that compare calls, in [proved.stet](proved.stet). They say nothing of a call that runs out of memory.
 
 ## What's only tested
 - That "reached" means what the table of rules says. Besides examples, 1,000 random policies without windows, 1,000 with them and 1,000 with both windows and `:in_shift` rules are compared with a separate model, once in steps of a minute and once in steps of a microsecond, both whole and through `during`.
