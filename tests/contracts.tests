@@ -1,12 +1,13 @@
 // Holidays, weekends, nights and shifts as contracts have them. Times are Chicago's, in 2027.
 
 import hours {
-  Calendar, Counting, Interval, InvalidRule, InvalidSet, MissingSet, OutsideCalendar, Policy, Rule,
-  Threshold, Weekday,
+  Calendar, Counting, Interval, InvalidRule, InvalidSet, MissingSet, OutsideCalendar, Policy,
+  RestPremium, Rule, Threshold, Weekday,
 }
 import time { Date, TimeOfDay }
 import tzdata
 import zone { Zone }
+import ./history
 
 fn chicago() -> Zone {
   tzdata.load("America/Chicago") else panic("tzdata has this zone")
@@ -278,4 +279,34 @@ test "an amount of zero is all of the shift, and a negative amount or break is r
     name: "negative",
     problem: :negative_duration,
   }
+}
+
+fn rest(applies: RestPremium, counts: Counting = :all) -> Rule {
+  rule("rest", :short_rest(minimum: 10h, longest_break: 1h, applies: applies), counts)
+}
+
+fn two_weeks(day_starts_at: Str = "00:00") -> Calendar {
+  hours.calendar_in_zone(chicago(), date("01-04"), date("01-11"), :monday, clock(day_starts_at))
+}
+
+// The regular time and the short-rest premium, in the pay period that starts on 11 January.
+fn second_week_totals(work: [Interval]) -> List<Duration> {
+  report = hours.classify(work, two_weeks(), Policy.new([rest(:whole_shift)]))
+  report.during(span("01-11 00:00", "01-18 00:00")).totals.values()
+}
+
+test "the advised history keeps a short rest's premium if a period starts in a shift or its break" {
+  night: List<Interval> = [overnight(10, "22:00", "06:00")]
+  broken: List<Interval> = [span("01-10 21:00", "01-10 23:30"), span("01-11 00:30", "01-11 06:00")]
+  (later, premium) = each((night, 6h), (broken, 5h + 30m))
+  work = [span("01-10 05:00", "01-10 13:00")] + later
+  advised = history.as_advised(work, two_weeks(), [rest(:whole_shift)], moment("01-11 00:00"))
+  expect second_week_totals(advised) == [0h, premium]
+  expect advised == work
+}
+
+test "a short rest's premium is lost without the shift before, or the earlier part of its own" {
+  (morning, night) = (span("01-10 05:00", "01-10 13:00"), overnight(10, "22:00", "06:00"))
+  expect second_week_totals([night]) == [6h, 0h]
+  expect second_week_totals([morning, span("01-11 00:00", "01-11 06:00")]) == [6h, 0h]
 }
