@@ -2,6 +2,7 @@
 
 import hours { Calendar, Counting, Interval, Policy, Report, Rule, Threshold }
 import random
+import ./history
 import ./model { Tick }
 
 const case_count = 1000
@@ -245,4 +246,19 @@ test "a set that no rule names makes no difference" {
   calendar.add_set("spare", random_pieces(random_ticks(edit rng), unit, edit rng))
   report = hours.classify(random_pieces(ticks, unit, edit rng), calendar, Policy.new(rules))
   expect report == classify(ticks, rules, unit, edit rng)
+}
+
+test "if no rule ignores another, the advised history is as good as all of it, for any period" {
+  unit = each(units)
+  var rng = random.new(each(0..case_count))
+  (ticks, drawn) = random_case(each(Mix.all), unit, edit rng)
+  rules = drawn.map(rule => Rule { ..rule, counts: :all })
+  (calendar, policy) = (calendar_of(ticks, unit), Policy.new(rules))
+  activity = random_pieces(ticks, unit, edit rng)
+  report = hours.classify(activity, calendar, policy)
+  for first in 0..ticks.size {
+    period = Interval { start: start_of(first, unit), end: start_of(ticks.size, unit) }
+    advised = history.as_advised(activity, calendar, rules, period.start)
+    expect hours.classify(advised, calendar, policy).during(period) == report.during(period)
+  }
 }
