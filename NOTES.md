@@ -13,6 +13,7 @@
 7. No rule gets a minute outside its threshold's windows, or where its confinement bars it.
 8. A set that no rule names changes no answer.
 9. Where the days and weeks begin makes no difference to a shift's count. It may change which minutes another rule claims, and so which ones are ignored.
+10. If no rule ignores another, a pay period with just the history that README.md asks for has the same answer as with all of its history.
 
 ## Other rules
 - An interval or a window includes its start and not its end, and a boundary belongs to the period that it starts.

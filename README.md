@@ -142,7 +142,14 @@ A set is taken to be complete for the calendar's days, so a rule that names one 
 | `classify(activity, calendar, policy)` | Returns a `Report` for one person or machine | `ActivityError`, `MissingSet`, `OutsideCalendar` |
 | `report.during(period)` | Keeps just one day or pay period | |
 
-Rules know only the activity that you pass. For a pay period, also pass the earlier part of its first day and week, the run that it starts in, the shift before it, and the earlier part of any window that it starts in, such as last night or this weekend. For an `:in_shift` rule, pass the earlier part of the shift that it starts in, back to a gap that's longer than the rule's longest break, even if the period starts during a break. Then use `during`. The calendar's days and its sets, holidays included, have to cover that earlier time too.
+### A pay period's history
+Rules know only the activity that you pass. For a pay period, also pass:
+- The earlier part of its first day and week, and the run that it starts in, back to a day off before its first day.
+- The earlier part of any window that it starts in, such as last night or this weekend.
+- For an `:in_shift` rule, the earlier part of the shift that it starts in, even if it starts during a break.
+- For a `:short_rest` rule, the earlier part of the shift that it starts in, even if it starts during a break, **and the shift before that one.** If it starts between shifts, pass the last shift before it.
+
+Each rule's own longest break decides where those shifts begin, so go back to a gap that's longer than that. The calendar's days, weeks and sets, holidays included, have to cover the earlier time too. Then use `during`.
 
 That may not be enough if a rule ignores another, since what it counts then depends on how that earlier time was classified. For such a policy, go back to a gap in the activity that takes in a whole day off, the start of a week and a full rest, that's longer than every `:in_shift` rule's longest break, and that no window of an `:in_window` rule reaches across.
 
@@ -185,7 +192,7 @@ No proof can show that a policy is what your contract means, or that you passed 
 - Which rule and problem `Policy.new` names when it refuses a policy, which of several missing sets is named, and the words of every refusal.
 - That the totals from `classify` are in order of rank.
 - Speed: a million shifts can be classified, even with a window every night or an `:in_shift` count that never starts again, and a long report can be read a period at a time.
-- That the advice on a pay period's history is enough, on a few examples.
+- That the advice on a pay period's history is enough if no rule ignores another: on those random policies with `counts: :all`, for a period that starts at each step. The advice for other policies isn't tested.
 - That the examples on this page run, and print what it shows.
 
 ## What's checked at run time

@@ -29,8 +29,10 @@ fn needed_from(
     :in_window(set, _) =>
       calendar.sets[set].first_where(window => window.start <= start < window.end)?.start else start
     :in_shift(_, longest_break) => shift_start(shifts_of(activity, longest_break), start)
-    :short_rest(_, longest_break, _) =>
-      shifts_of(activity, longest_break).last_where(shift => shift.start < start)?.start else start
+    :short_rest(_, longest_break, _) => {
+      shifts = shifts_of(activity, longest_break)
+      shifts.last_where(shift => shift.end <= start)?.start else shift_start(shifts, start)
+    }
   }
 }
 
