@@ -42,3 +42,16 @@ test "the demo prints all three weeks" {
       Total             3:00  heavy use
     """
 }
+
+// Users copy these policies, and add premiums of their own.
+test "a lowest rule that's added to a policy takes no time from its other rules" {
+  policy = each(nurse_policy(), guard_policy(), excavator_policy())
+  lowest = Rule { name: "lowest", class: policy.base_class, threshold: :daily(0h), counts: :all }
+  extended = Policy.new(policy.rules + [lowest], policy.base_class)
+
+  monday = Date { year: 2027, month: 1, day: 4 }
+  week = hours.calendar_in_zone(Zone.new_utc(), monday, monday, :monday)
+  length = each(1..=24) * 1h
+  work = week.days[..7].map(day => Interval { start: day, end: day + length })
+  expect hours.classify(work, week, extended).totals == hours.classify(work, week, policy).totals
+}

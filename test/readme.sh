@@ -1,5 +1,8 @@
 #!/bin/sh
 # Runs each example in README.md, and compares what it prints with the block that follows it.
+#
+# Users copy the examples and add rules, so each has to print the same with a lowest rule that takes
+# all the time that's left, and gives it the class that it had.
 set -eu
 
 folder=tmp/readme
@@ -14,7 +17,14 @@ sed 's|^import local/hours|import hours|' README.md | awk -v folder="$folder" '
   file { print > file }
 '
 
-for example in "$folder"/*.stet; do
+lowest='Rule { name: "lowest", class: "regular", threshold: :daily(0h), counts: :all },'
+
+for example in "$folder"/example_*.stet; do
   stet run "$example" > "$folder/printed"
+  diff "${example%.stet}.expected" "$folder/printed"
+
+  awk -v lowest="$lowest" '/^  \]\)$/ { print "    " lowest; added = 1 } 1; END { exit !added }' \
+    "$example" > "$folder/extended.stet"
+  stet run "$folder/extended.stet" > "$folder/printed"
   diff "${example%.stet}.expected" "$folder/printed"
 done
