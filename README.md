@@ -13,7 +13,12 @@ fn main() {
   policy = Policy.new([
     Rule { name: "over 8 a day", class: "overtime", threshold: :daily(8h), counts: :all },
     // Daily overtime doesn't go toward the 40 hours as well.
-    Rule { name: "over 40 a week", class: "overtime", threshold: :weekly(40h), counts: :unclaimed },
+    Rule {
+      name: "over 40 a week",
+      class: "overtime",
+      threshold: :weekly(40h),
+      counts: :all_except(["over 8 a day"]),
+    },
   ])
 
   chicago = tzdata.load("America/Chicago") else panic("tzdata has this zone")
@@ -67,8 +72,9 @@ Each rule says which minutes go toward its threshold. Unclaimed minutes and its 
 
 What matters is the rule that got the minute. So if "over 12 a day" ranks above "over 8 a day", name both to ignore all daily overtime. A short-rest rule takes the time that it ignores as rest, and enough of that ends a `:whole_shift` premium before the shift does. An `:in_shift` rule takes it as a break.
 
-### Three policies that quietly underpay
+### Policies that quietly underpay
 None is refused, and `counts: :unclaimed` is enough to write any of them.
+- **A rule with `counts: :unclaimed` ignores every other premium, even a lower one.** Add a night premium below such a weekly rule, and a 48-hour week of nights earns no overtime. Instead, name just the rules that it should ignore, as in `counts: :all_except(["over 8 a day"])`.
 - **An "over 12" that ignores "over 8" never fires.** Every minute after the eighth hour goes to "over 8", so its count stays at 8 hours. Instead, give "over 12" `counts: :all`, and rank it above "over 8".
 - **A seventh-day rule that ignores weekly overtime misses when that took all of day 6.** A day with only ignored minutes ends a run, as a day off does. Ignoring a holiday rule does the same. Instead, give the seventh-day rule `counts: :all`, and rank it above the weekly rule.
 - **An `:in_shift` rule starts again after ignored time that's longer than its longest break.** If it ignores a night premium from 22:00 to 06:00, then work from 16:00 to 10:00 is 6 hours and 4 to it, and never over 8. Instead, give it `counts: :all`.

@@ -51,7 +51,7 @@ fn excavator_policy() -> Policy {
       name: "20 hours with no idle day",
       class: "heavy use",
       threshold: :run_of_days(after: 20h, run: :across_weeks),
-      counts: :unclaimed,
+      counts: :all_except(["over 8 a day"]),
     },
   ]
 

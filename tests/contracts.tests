@@ -310,3 +310,15 @@ test "a short rest's premium is lost without the shift before, or the earlier pa
   expect second_week_totals([night]) == [6h, 0h]
   expect second_week_totals([morning, span("01-11 00:00", "01-11 06:00")]) == [6h, 0h]
 }
+
+test "a lower night premium takes away weekly overtime that counts only unclaimed time" {
+  work = List.filled_by(6, day => overnight(4 + day, "22:00", "06:00"))
+  (calendar, daily) = (week_with_nights("01-04"), rule("over 8 a day", :daily(8h)))
+  naming = rule("over 40 a week", :weekly(40h), :all_except(["over 8 a day"]))
+  expect totals(work, calendar, [daily, naming, night()]) == [0h, 0h, 8h, 40h]
+  expect stretches(work, calendar, [daily, naming, night()]).last()
+    == "Sat 22:00-06:00 over 40 a week"
+
+  unclaimed = Rule { ..naming, counts: :unclaimed }
+  expect totals(work, calendar, [daily, unclaimed, night()]) == [0h, 0h, 0h, 48h]
+}
