@@ -9,6 +9,11 @@ import tzdata
 import zone { Zone }
 import ./history
 
+const readme: [u8] = embed "../README.md"
+
+// Where a right answer would surprise a user, its test also checks that they're warned.
+fn readme_says(words: Str) -> Bool { readme.contains(words) }
+
 fn chicago() -> Zone {
   tzdata.load("America/Chicago") else panic("tzdata has this zone")
 }
@@ -321,4 +326,25 @@ test "a lower night premium takes away weekly overtime that counts only unclaime
 
   unclaimed = Rule { ..naming, counts: :unclaimed }
   expect totals(work, calendar, [daily, unclaimed, night()]) == [0h, 0h, 0h, 48h]
+}
+
+// Evenings from 4 to 15 January, except the 10th. The one before that day off ends `late`.
+fn evenings(late: Duration) -> List<Interval> {
+  [4, 5, 6, 7, 8, 9, 11, 12, 13, 14, 15].map(day => {
+    evening = overnight(day, "16:00", "00:00")
+    if day == 9 { Interval { ..evening, end: evening.end + late } } else { evening }
+  })
+}
+
+test "a minute past midnight uses up a day off, unless days start later, and users are warned" {
+  rules = [rule("seventh", :consecutive_day(7, 0h, :across_weeks))]
+  expect totals(evenings(late: 0m), two_weeks(), rules) == [88h, 0h]
+  expect totals(evenings(late: 1m), two_weeks(), rules) == [48h, 40h + 1m]
+  expect stretches(evenings(late: 1m), two_weeks(), rules)[6..]
+    == ["Sun 00:00-00:01 seventh"]
+      + ["Mon", "Tue", "Wed", "Thu", "Fri"].map(day => "{day} 16:00-00:00 seventh")
+  expect totals(evenings(late: 1m), two_weeks("04:00"), rules) == [88h + 1m, 0h]
+
+  expect readme_says("Any counted time in a day makes it part of a run")
+  expect readme_says("start your days at a time that nobody works across")
 }
