@@ -348,3 +348,20 @@ test "a minute past midnight uses up a day off, unless days start later, and use
   expect readme_says("Any counted time in a day makes it part of a run")
   expect readme_says("start your days at a time that nobody works across")
 }
+
+test "late work joins runs of every kind just when it goes past the start of a day" {
+  run = each(hours.Run.all)
+  threshold: Threshold = each(:consecutive_day(3, 0h, run), :run_of_days(16h, run))
+  (late, day_start) = (each(0h, 1us, 1m, 4h, 4h + 1us, 7h), each(0, 4))
+  monday = Interval { start: moment("01-04 16:00"), end: moment("01-05 00:00") + late }
+  work = [monday, span("01-06 08:00", "01-06 22:00")]
+  premium = totals(work, two_weeks("0{day_start}:00"), [rule("run", threshold)])[1]
+  expect (premium > 0h) == (late > day_start * 1h)
+}
+
+test "starting the days later moves the daily rules' days too" {
+  (work, rules) = ([overnight(4, "16:00", "02:00")], [rule("daily", :daily(8h))])
+  expect totals(work, two_weeks(), rules) == [10h, 0h]
+  expect totals(work, two_weeks("04:00"), rules) == [8h, 2h]
+  expect readme_says("moves the daily rules' days too")
+}
