@@ -22,7 +22,7 @@
 - "Already claimed" means earlier in time. Rank only decides who gets a minute that several rules could claim, so a rule can ignore one below it.
 - "So much in a run of days" may be a number of days or an amount of time. Each has its own threshold.
 - A day that has only ignored minutes ends the run for the rule that ignores them, as a day off does.
-- A shift that crosses a boundary counts toward each day or week for the part that's in it, and makes both days part of a run. Its stretch is cut there only if the rule changes.
+- A shift that crosses a boundary counts toward each day or week for the part that's in it. Its stretch is cut there only if the rule changes.
 - A week may start in the middle of a day. For a `:within_week` run, the rest of that day is day 1, and its time starts from zero.
 - A short-rest rule measures rest from the last minute that it counted, so ignored time lengthens a rest. Only real idle time makes the gap that starts a short rest, so ignored time in the middle of a shift never causes one.
 - A `:whole_shift` premium stops after ignored time that's as long as the minimum rest, even in the middle of a shift.

@@ -62,6 +62,8 @@ Each minute goes to the first rule in the list that's allowed there and has reac
 
 **For overtime on nights, use `:in_shift`.** A night from 19:00 to 07:00 earns nothing under `:daily(8h)`, because midnight cuts it in two. A shift's count runs on across days, weeks and the edges of windows, and its breaks add nothing to it. The rule needs no days or weeks in the calendar, unless it's confined to a set.
 
+**Any counted time in a day makes it part of a run,** for both `:consecutive_day` and `:run_of_days`, within a week or across weeks. So clocking out at 00:01 uses up a day off, however long the rest that follows. If your contract disagrees, start your days at a time that nobody works across, such as 04:00, with `day_starts_at` or your own boundaries. That moves the daily rules' days too, and `day_starts_at` also moves the start of the week.
+
 Each rule says which minutes go toward its threshold. Unclaimed minutes and its own always do.
 
 | `counts` | Minutes that other rules claimed |
