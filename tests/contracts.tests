@@ -365,3 +365,15 @@ test "starting the days later moves the daily rules' days too" {
   expect totals(work, two_weeks("04:00"), rules) == [8h, 2h]
   expect readme_says("moves the daily rules' days too")
 }
+
+test "ignoring overtime misses the short rest after a long day, and users are warned" {
+  work = [span("01-04 08:00", "01-04 23:00"), span("01-05 05:00", "01-05 13:00")]
+  daily = rule("daily", :daily(8h))
+  long_day: List<Text> = ["Mon 08:00-16:00 regular", "Mon 16:00-23:00 daily"]
+  expect stretches(work, two_weeks(), [rest(:until_rested), daily])
+    == long_day + ["Tue 05:00-09:00 rest", "Tue 09:00-13:00 regular"]
+
+  ignoring = rest(:until_rested, each(:unclaimed, :all_except(["daily"])))
+  expect stretches(work, two_weeks(), [ignoring, daily]) == long_day + ["Tue 05:00-13:00 regular"]
+  expect readme_says("A short-rest rule that ignores overtime misses the rest after a long day")
+}
