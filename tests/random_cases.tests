@@ -262,3 +262,21 @@ test "if no rule ignores another, the advised history is as good as all of it, f
     expect hours.classify(advised, calendar, policy).during(period) == report.during(period)
   }
 }
+
+// This is why `counts: :all` mends a policy that quietly underpays.
+test "a rule that counts everything gets all that it would alone, unless a higher rule has it" {
+  unit = each(units)
+  var rng = random.new(each(0..case_count))
+  (ticks, rules) = random_case(each(Mix.all), unit, edit rng)
+  report = classify(ticks, rules, unit, edit rng)
+  for rank, rule in rules {
+    if rule.counts is not :all { continue }
+    alone = classify(ticks, [rule], unit, edit rng)
+    for index in 0..ticks.size {
+      if claimants(alone, index, unit).has(rule.name) {
+        claimant = claimants(report, index, unit)[0]
+        expect rules[..rank + 1].any(other => claimant == other.name)
+      }
+    }
+  }
+}
