@@ -80,6 +80,7 @@ None is refused, and `counts: :unclaimed` is enough to write any of them.
 - **An "over 12" that ignores "over 8" never fires.** Every minute after the eighth hour goes to "over 8", so its count stays at 8 hours. Instead, give "over 12" `counts: :all`, and rank it above "over 8".
 - **A seventh-day rule that ignores weekly overtime misses when that took all of day 6.** A day with only ignored minutes ends a run, as a day off does. Ignoring a holiday rule does the same. Instead, give the seventh-day rule `counts: :all`, and rank it above the weekly rule.
 - **An `:in_shift` rule starts again after ignored time that's longer than its longest break.** If it ignores a night premium from 22:00 to 06:00, then work from 16:00 to 10:00 is 6 hours and 4 to it, and never over 8. Instead, give it `counts: :all`.
+- **A short-rest rule that ignores overtime misses the rest after a long day.** If it ignores "over 8 a day", then work from 08:00 to 23:00 ends at 16:00 to it. A start at 05:00 seems to follow 13 hours of rest and not 6, and earns nothing. Instead, give it `counts: :all`.
 
 Counting a minute never pays it twice, since it still has just one class.
 
