@@ -377,3 +377,30 @@ test "ignoring overtime misses the short rest after a long day, and users are wa
   expect stretches(work, two_weeks(), [ignoring, daily]) == long_day + ["Tue 05:00-13:00 regular"]
   expect readme_says("A short-rest rule that ignores overtime misses the rest after a long day")
 }
+
+// Saturdays from 22:00 to 02:30 and Sundays up to 06:00, made separately and put in one set.
+fn week_with_late_and_early(day: Str, sundays_from: Str) -> Calendar {
+  var calendar = week_of(day)
+  late = hours.windows_on_weekdays(chicago(), calendar, [:saturday], clock("22:00"), clock("02:30"))
+  early =
+    hours.windows_on_weekdays(chicago(), calendar, [:sunday], clock(sundays_from), clock("06:00"))
+  calendar.add_set("nights", late + early)
+  calendar
+}
+
+test "windows on either side of a skipped time can share a set, unless they really overlap" {
+  calendar = week_with_late_and_early("03-08", sundays_from: "03:00")
+  expect calendar.sets["nights"]
+    == [span("03-13 22:00", "03-14 03:00"), span("03-14 03:00", "03-14 06:00")]
+  expect calendar.sets["nights"][0].length() == 4h
+
+  work = [span("03-13 20:00", "03-14 08:00")]
+  expect totals(work, calendar, [night()]) == [4h, 7h]
+  expect stretches(work, calendar, [night()])
+    == ["Sat 20:00-22:00 regular", "Sat 22:00-06:00 night", "Sun 06:00-08:00 regular"]
+
+  expect week_with_late_and_early("03-08", sundays_from: "01:00") fails InvalidSet {
+    name: "nights",
+    problem: :overlap(_, _),
+  }
+}
