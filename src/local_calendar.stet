@@ -38,7 +38,31 @@ fn days_into_week(date: Date, week_starts_on: Weekday) -> Int {
 
 // A time that's shown twice or skipped is read by the clocks as they were before the change.
 internal fn moment_of(time_zone: Zone, local: LocalTime) -> Moment {
+  claim if 0 < local.date.year < 9999 { means(time_zone, local.date.at(local.time), result) }
+
   match time_zone.to_moment(local) {
     :unique(moment) | :ambiguous(moment, _) | :skipped(_, moment) => moment
   }
+}
+
+// A time on the clock face, written as if it were in UTC, means the first moment when the clocks
+// show it. If they never do, it means the first when they're past it.
+spec fn means(time_zone: Zone, face: Moment, moment: Moment) -> Bool {
+  if any other: Moment { micros_shown(time_zone, other) == face.micros() } {
+    micros_shown(time_zone, moment) == face.micros() and every earlier: Moment {
+      if earlier < moment { micros_shown(time_zone, earlier) != face.micros() }
+    }
+  } else {
+    is_first_to_reach(time_zone, face, moment)
+  }
+}
+
+spec fn is_first_to_reach(time_zone: Zone, face: Moment, moment: Moment) -> Bool {
+  micros_shown(time_zone, moment) >= face.micros() and every earlier: Moment {
+    if earlier < moment { micros_shown(time_zone, earlier) < face.micros() }
+  }
+}
+
+spec fn micros_shown(time_zone: Zone, moment: Moment) -> Int {
+  moment.micros() + time_zone.offset_at(moment).seconds * 1_000_000
 }
