@@ -14,6 +14,7 @@
 8. A set that no rule names changes no answer.
 9. Where the days and weeks begin makes no difference to a shift's count. It may change which minutes another rule claims, and so which ones are ignored.
 10. If no rule ignores another, a pay period with just the history that README.md asks for has the same answer as with all of its history.
+11. Windows from one zone's clocks that don't overlap on the clock face are never refused as overlapping, even if they were made separately. README.md names the made-up zones that this can't cover.
 
 ## Other rules
 - An interval or a window includes its start and not its end, and a boundary belongs to the period that it starts.
@@ -31,11 +32,10 @@
 - The totals have every class of the policy, even at zero: the base class, and then the others by rank. Rules may share a class, with each other or with the base.
 - Touching intervals are joined before they're checked against the calendar, so an `OutsideCalendar` names the joined interval.
 - A policy is refused for a repeated name, ignoring an unknown rule or oneself, a negative duration, a day below 1, or a short-rest rule's longest break that isn't shorter than its minimum rest. An `:in_shift` rule's longest break may be zero, or longer than its amount.
-- If the clocks skip or repeat the time at which a day starts, or a window starts or ends, it's read by the clocks as they were before the change.
 - For `calendar_in_zone`, a date means the day that starts on it. So if days start at 06:00 and `first` starts a week, 05:00 on that date is outside the calendar.
 - Windows may come in any order. Empty ones and exact repeats are dropped, and touching ones stay separate. A set may be empty, and different sets may overlap.
 - A second set with the same name is refused, and neither replaces the first nor is merged with it.
 - A set is refused for a repeated name, or else a backward window, or else two that overlap. The refusal names the set and those windows, and leaves the calendar as it was.
-- A clock change never causes a refusal. A window made from local clocks ends no later than the next one in its list starts, and is dropped if it has no time left.
+- A time counts as skipped only if the clocks never show it. Where a made-up zone's clocks jump over a time and then go back to it, it means that showing, and a window still ends no later than the next one from the same call starts.
 - For a window that reaches outside the years 0 to 9999, the clocks are taken not to change there.
 - A missing set is refused even with no activity. If several are missing, the refusal names the highest-ranked rule that lacks one, and its threshold's set before its confinement's.

@@ -139,6 +139,11 @@ A rule of any kind may be `confined` to `:inside` or `:outside` one set. Elsewhe
 
 A set is taken to be complete for the calendar's days, so a rule that names one needs those days to cover the activity. If there's no holiday in them, add the set with no windows.
 
+## When the clocks change
+A time that the clocks skip means the moment when they jump, however long the jump is. A time that they repeat means its first showing. That goes for the starts of days and weeks, and for both ends of every window. So if the clocks go from 02:00 to 03:00, a window up to 02:30 ends at 03:00, and one from 02:30 starts then. A window with no time left is dropped, and so is a repeated boundary.
+
+Windows from one zone that don't overlap on the clock face are never refused as overlapping, even if they were made separately. A made-up zone can break that if its clocks go back to a time that they've jumped over, or change on the first or last date that a `Date` can hold. No real zone does either.
+
 ## Calls
 | Call | What it does | It fails with |
 |-|-|-|
@@ -191,13 +196,15 @@ For the other calls:
 - `Policy.new` keeps the rules and the base class as given. It refuses exactly the policies that have a repeated name, a rule that ignores itself or an unknown rule, a negative duration, a day below 1, or a short-rest rule whose longest break isn't shorter than its minimum.
 - `Calendar.new` keeps just the boundaries given, in order and once each.
 - `add_set` keeps just the windows given that aren't empty, in order and once each, and leaves the days, weeks and other sets alone. It refuses exactly a name that's taken, a backward window, or two different windows that overlap. It then names the set and what's really at fault, and changes nothing.
-- The windows from one call of `windows_on_dates` or `windows_on_weekdays` are never refused as backward or overlapping, whatever the clocks do. If you put two calls' windows in one set, a clock change can make them overlap.
+- The windows from one call of `windows_on_dates` or `windows_on_weekdays` are never refused as backward or overlapping, whatever the clocks do.
+- In the years 1 to 9998, the function that places every local boundary and window's edge gives a time's first showing, or if the clocks never show it, the moment when they first jump past it. Giving it the right dates and times is only tested.
 
 No proof can show that a policy is what your contract means, or that you passed enough history and every window. The claims are in [hours.stet](hours.stet), on the types and functions in src/, and for those that compare calls, in [proved.stet](proved.stet). They say nothing of a call that runs out of memory.
 
 ## What's only tested
 - That "reached" means what the table of rules says. Besides examples, 1,000 random policies without windows, 1,000 with them and 1,000 with both windows and `:in_shift` rules are compared with a separate model, once in steps of a minute and once in steps of a microsecond, both whole and through `during`.
 - `calendar_in_zone`, and that `windows_on_dates` and `windows_on_weekdays` make the right windows. The proofs take a calendar's boundaries and windows as they come.
+- That windows which were made separately can share a set: around every clock change from 1800 to 2039 in every zone, and in made-up zones with jumps of up to 80 hours.
 - Which rule and problem `Policy.new` names when it refuses a policy, which of several missing sets is named, and the words of every refusal.
 - That the totals from `classify` are in order of rank.
 - Speed: a million shifts can be classified, even with a window every night or an `:in_shift` count that never starts again, and a long report can be read a period at a time.

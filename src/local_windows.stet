@@ -40,7 +40,8 @@ pub fn on_weekdays(
   without_overlaps(nearby).filter(window => first < window.end and window.start < last)
 }
 
-// A clock change can leave a window with no time, or push its end past the start of the next.
+// A clock change can leave a window with no time. Clocks that go back to a time that they've jumped
+// over can also push its end past the start of the next, though no real zone's do.
 fn without_overlaps(windows: [Interval]) -> List<Interval> {
   claim are_in_order(result)
 

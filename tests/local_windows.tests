@@ -74,13 +74,30 @@ test "a calendar with no days has no weekly windows" {
 }
 
 test "a window that a clock change leaves no time is dropped" {
-  expect around("2027-03-14", [:sunday], "02:30", each("03:00", "03:30")) == []
-  expect around("2027-03-14", [:sunday], "02:30", "03:31") == ["14 03:30+1"]
+  expect around("2027-03-14", [:sunday], "02:15", each("02:45", "03:00")) == []
+  expect around("2027-03-14", [:sunday], "02:30", "03:00") == []
+  expect around("2027-03-14", [:sunday], "02:30", "03:01") == ["14 03:00+1"]
 }
 
-test "a window ends where the next starts, even if that's beyond the calendar" {
+test "a window's edge is at the jump if it's skipped, and its first showing if it's repeated" {
+  expect around("2027-03-14", [:sunday], "02:30", "06:00") == ["14 03:00+180"]
   expect around("2027-03-13", Weekday.all, "03:00", "02:30") == ["12 03:00+1410", "13 03:00+1380"]
-  expect around("2027-03-13", [:saturday], "03:00", "02:30") == ["13 03:00+1410"]
+  expect around("2027-03-13", [:saturday], "03:00", "02:30") == ["13 03:00+1380"]
+  expect on_dates(chicago(), ["2027-03-13", "2027-03-14"], "02:30")
+    == ["13 02:30+1410", "14 03:00+1410"]
+  expect around("2027-11-06", [:saturday], "22:00", "01:30") == ["06 22:00+210"]
+}
+
+test "a window ends by the next one's start, even if the clocks go back to a time they jumped over" {
+  // At 02:00 they go forward an hour, and ten minutes later they go back.
+  (usual, ahead) = (Offset { seconds: 0, name: "usual" }, Offset { seconds: 3600, name: "ahead" })
+  jump = date("2027-03-14").at(clock("02:00"))
+  time_zone = Zone.from_changes(usual, [(jump, ahead), (jump + 10m, usual)])
+
+  // The next window is beyond the calendar.
+  calendar = Calendar.new(days: [jump - 1h, jump])
+  expect hours.windows_on_weekdays(time_zone, calendar, Weekday.all, clock("03:00"), clock("02:30"))
+    == [Interval { start: jump - 23h, end: jump }]
 }
 
 test "a window may reach outside the years that a Date can hold" {

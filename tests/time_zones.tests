@@ -61,14 +61,19 @@ test "a day is shorter or longer when the clocks change" {
 }
 
 test "a day may start at a time that the clocks skip or repeat" {
-  expect lengths(week_of("America/Los_Angeles", "2027-03-14", "02:30:00").days[..4])
-    == [24h, 24h, 23h]
-  expect lengths(week_of("America/Los_Angeles", "2026-11-01", "01:30:00").days[..4])
+  name = each("America/Los_Angeles", "America/Chicago")
+  expect lengths(week_of(name, "2027-03-14", "02:30:00").days[..4]) == [24h, 23h + 30m, 23h + 30m]
+  expect lengths(week_of(name, each("2026-11-01", "2027-11-07"), "01:30:00").days[..4])
     == [24h, 24h, 25h]
 }
 
 test "the date that Samoa skipped isn't a day off" {
   expect lengths(week_of("Pacific/Apia", "2011-12-30").days) == List.filled(6, 24h)
+}
+
+test "a day that starts partway through the date that Samoa skipped starts at the jump" {
+  expect lengths(week_of("Pacific/Apia", "2011-12-29", "07:00:00").days).last() == 17h
+  expect lengths(week_of("Pacific/Apia", "2011-12-30", "07:00:00").days[..3]) == [7h, 24h]
 }
 
 test "dates that make no calendar are refused" {
