@@ -1,7 +1,7 @@
 # Notes
 
 ## Open questions
-- **Should time that an `:in_shift` rule ignores keep its shift going?** Here it doesn't: the rule takes that time as a break. Say that "over 8", with a longest break of 1 hour, ignores a rule that takes 12:00 to 14:00 of unbroken work from 06:00 to 20:00. It counts 6 hours twice, and gets nothing. If only a gap in the activity could end a shift, it would get 16:00 to 20:00, but only because the ignored hours were worked, which rule 4 forbids. That reading pays more, and needs an exception to rule 4.
+None.
 
 ## Rules that must always hold
 1. Every active minute gets exactly one class, and no idle minute gets any.
@@ -28,7 +28,7 @@
 - A short-rest rule measures rest from the last minute that it counted, so ignored time lengthens a rest. Only real idle time makes the gap that starts a short rest, so ignored time in the middle of a shift never causes one.
 - A `:whole_shift` premium stops after ignored time that's as long as the minimum rest, even in the middle of a shift.
 - The first shift that's supplied is taken to follow a full rest, and its `:in_shift` count starts from nothing.
-- An `:in_shift` count starts afresh after more than the longest break with no counted time, whether that time was idle, ignored or some of each. A break adds nothing to the count, and no boundary or window's edge restarts it.
+- An `:in_shift` count starts afresh after more than the longest break with no counted time, whether that time was idle, ignored or some of each, and even once its overtime has begun. A break adds nothing to the count, and no boundary or window's edge restarts it.
 - The totals have every class of the policy, even at zero: the base class, and then the others by rank. Rules may share a class, with each other or with the base.
 - Touching intervals are joined before they're checked against the calendar, so an `OutsideCalendar` names the joined interval.
 - A policy is refused for a repeated name, ignoring an unknown rule or oneself, a negative duration, a day below 1, or a short-rest rule's longest break that isn't shorter than its minimum rest. An `:in_shift` rule's longest break may be zero, or longer than its amount.

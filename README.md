@@ -72,7 +72,7 @@ Each rule says which minutes go toward its threshold. Unclaimed minutes and its 
 | `:unclaimed` | are ignored, whether those rules rank higher or lower |
 | `:all_except(["over 8 a day"])` | are ignored if the rule has one of these names |
 
-What matters is the rule that got the minute. So if "over 12 a day" ranks above "over 8 a day", name both to ignore all daily overtime. A short-rest rule takes the time that it ignores as rest, and enough of that ends a `:whole_shift` premium before the shift does. An `:in_shift` rule takes it as a break.
+What matters is the rule that got the minute. So if "over 12 a day" ranks above "over 8 a day", name both to ignore all daily overtime. A short-rest rule takes the time that it ignores as rest, and enough of that ends a `:whole_shift` premium before the shift does. An `:in_shift` rule takes it as a break, even once its overtime has begun.
 
 ### Policies that quietly underpay
 None is refused, and `counts: :unclaimed` is enough to write any of them.

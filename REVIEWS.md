@@ -1,4 +1,9 @@
 # Reviews
+Each review describes the package as it was at that commit. The owner has since settled all seven of their questions, so none is open:
+- Time that a shift rule ignores is a break to it, even once its overtime has begun, and rule 4 has no exception.
+- A set is taken to be complete for the calendar's days.
+- A skipped time means the moment when the clocks jump, so a set from two calls is accepted.
+- The other four answers stay as they were. README.md asks for more history for a short rest, has its first example ignore only daily overtime, and warns of work past midnight and of a short-rest rule that ignores overtime.
 
 ## 2027-01-08, at 963f575
 **No bug found.** Four gaps that the documents already name could hurt a user, and are below for the owner to decide.

@@ -46,6 +46,14 @@ test "ignored time ends a shift only if it's longer than the longest break" {
   expect claimed(activity, rules, peak_from_noon_to(13h + 1m)) == ["0 12:00-13:01 peak"]
 }
 
+test "ignored time is a break even once the shift's overtime has begun" {
+  (activity, rules) = ([shift(0, 2h, 20h)], [peak(), over_8(:unclaimed)])
+  expect claimed(activity, rules, peak_from_noon_to(13h))
+    == ["0 10:00-12:00 over 8", "0 12:00-13:00 peak", "0 13:00-20:00 over 8"]
+  expect claimed(activity, rules, peak_from_noon_to(13h + 1m))
+    == ["0 10:00-12:00 over 8", "0 12:00-13:01 peak"]
+}
+
 test "a gap and the ignored time beside it make one break" {
   (activity, calendar) = ([shift(0, 6h, 13h), shift(0, 14h, 20h)], peak_from_noon_to(13h))
   expect claimed(activity, [peak(), over_8(:unclaimed)], calendar) == ["0 12:00-13:00 peak"]
