@@ -1,5 +1,6 @@
 import hours { Calendar, Confinement, MissingSet, OutsideCalendar, Rule }
-import ./helpers { claimed, rule, shift, shifts, three_weeks_with }
+import ./helpers/plain_days { claimed, shift, shifts, three_weeks_with }
+import ./helpers/rules { rest, rule }
 
 fn with_nights() -> Calendar { three_weeks_with("nights", shifts(-1, 20, 22h, 30h)) }
 
@@ -13,8 +14,8 @@ test "a confined rule still counts the time where it's passed over" {
 }
 
 test "a rule that's kept outside a set carries on after each window" {
-  rest = Rule { ..rule("rest", :short_rest(10h, 1h, :whole_shift)), confined: :outside("nights") }
-  expect claimed([shift(0, 8h, 16h), shift(0, 20h, 32h)], [rest], with_nights())
+  by_day = Rule { ..rest(:whole_shift), confined: :outside("nights") }
+  expect claimed([shift(0, 8h, 16h), shift(0, 20h, 32h)], [by_day], with_nights())
     == ["0 20:00-22:00 rest", "1 6:00-8:00 rest"]
 }
 
@@ -28,7 +29,7 @@ test "a rule may count in one set and be confined by another" {
 
 test "a confined rule needs its set, and days that cover the activity" {
   confined: Confinement = each(:inside("nights"), :outside("nights"))
-  rules = [Rule { ..rule("rest", :short_rest(10h, 1h, :whole_shift)), confined }]
+  rules = [Rule { ..rest(:whole_shift), confined }]
   expect claimed([], rules) fails MissingSet { rule: "rest", set: "nights" }
   expect claimed([shift(20, 20h, 24h)], rules, with_nights()) == []
 

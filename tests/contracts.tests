@@ -1,12 +1,13 @@
 // Holidays, weekends, nights and shifts as contracts have them. Times are Chicago's, in 2027.
 
 import hours {
-  Calendar, Counting, Interval, InvalidRule, InvalidSet, MissingSet, OutsideCalendar, Policy,
-  RestPremium, Rule, Threshold, Weekday,
+  Calendar, Counting, Interval, InvalidRule, InvalidSet, MissingSet, OutsideCalendar, Policy, Rule,
+  Threshold, Weekday,
 }
 import time { Date, TimeOfDay }
 import tzdata
 import zone { Zone }
+import ./helpers/rules { holiday, night, over_8_a_shift, rest, rule }
 import ./history
 
 const readme: [u8] = embed "../README.md"
@@ -50,15 +51,6 @@ fn holiday_week(set: Str, dates: [Str]) -> Calendar {
   calendar.add_set(set, hours.windows_on_dates(chicago(), dates.map(date)))
   calendar
 }
-
-// Each rule has a class of its own.
-fn rule(name: Str, threshold: Threshold, counts: Counting = :all) -> Rule {
-  Rule { name, class: name, threshold, counts }
-}
-
-fn night() -> Rule { rule("night", :in_window("nights", 0h)) }
-
-fn holiday() -> Rule { rule("holiday", :in_window("holidays", 0h)) }
 
 fn stretches(work: [Interval], calendar: Calendar, rules: [Rule]) -> List<Text> {
   hours.classify(work, calendar, Policy.new(rules)).stretches.map(stretch => {
@@ -185,8 +177,6 @@ test "an empty set of holidays leaves a total of zero" {
   expect totals(six_days(), holiday_week("holidays", []), holiday_rules()) == [40h, 0h, 14h]
 }
 
-fn over_8_a_shift(counts: Counting = :all) -> Rule { rule("over 8", :in_shift(8h, 1h), counts) }
-
 // From `start` on this day of January to `end` on the next.
 fn overnight(day: Int, start: Str, end: Str) -> Interval {
   span("01-{day.zero_pad(2)} {start}", "01-{(day + 1).zero_pad(2)} {end}")
@@ -284,10 +274,6 @@ test "an amount of zero is all of the shift, and a negative amount or break is r
     name: "negative",
     problem: :negative_duration,
   }
-}
-
-fn rest(applies: RestPremium, counts: Counting = :all) -> Rule {
-  rule("rest", :short_rest(minimum: 10h, longest_break: 1h, applies: applies), counts)
 }
 
 fn two_weeks(day_starts_at: Str = "00:00") -> Calendar {

@@ -1,5 +1,6 @@
 import hours { Calendar, OutsideCalendar, Period, Policy, Threshold }
-import ./helpers { at, rule, shift }
+import ./helpers/plain_days { at, shift }
+import ./helpers/rules { rest, rule }
 
 const periods_needed: List<(Threshold, List<Period>)> = [
   (:daily(8h), [:day]),
@@ -25,7 +26,7 @@ test "activity a microsecond past the days or the weeks is refused only if a rul
   calendar.add_set("nights", [])
 
   // The rule's rank makes no difference.
-  var rules: List<hours.Rule> = [rule("rest", :short_rest(10h, 1h, :whole_shift))]
+  var rules: List<hours.Rule> = [rest(:whole_shift)]
   rules.insert(each(0, 1), rule("tested", threshold))
   (interval, policy) = (shift(0, 0h, 24h), Policy.new(rules))
   if needed.has(short) {

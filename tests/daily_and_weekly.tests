@@ -1,8 +1,10 @@
-import hours { Calendar, Interval, OutsideCalendar, Policy, Stretch }
-import ./helpers { at, claimed, rule, shift, shifts, three_weeks }
+import hours { Calendar, Interval, OutsideCalendar, Policy, Rule, Stretch }
+import ./helpers/plain_days { at, claimed, shift, shifts, three_weeks }
+import ./helpers/rules { rule }
 
 test "an interval is cut at the exact crossing point" {
-  policy = Policy.new([rule("daily", :daily(8h))], base_class: "standard")
+  daily = Rule { ..rule("daily", :daily(8h)), class: "premium" }
+  policy = Policy.new([daily], base_class: "standard")
   activity = [shift(0, 8h, 12h + 1us), shift(0, 13h, 19h)]
   crossing = at(0, 17h - 1us)
   expect hours.classify(activity, three_weeks(), policy).stretches == [

@@ -5,7 +5,8 @@ import hours { Calendar, Interval, Policy, Rule, Weekday }
 import random
 import time { Date, TimeOfDay }
 import tzdata
-import ./helpers { at, rule, shift, shifts }
+import ./helpers/plain_days { at, shift, shifts }
+import ./helpers/rules { night, rule }
 
 const size = 200_000
 
@@ -76,7 +77,7 @@ test "a long history of any shape can have a window every night" {
 test "a short history doesn't pay for all of a long calendar's windows" {
   var calendar = Calendar.new(days: List.filled_by(size + 1, day => at(day)))
   calendar.add_set("nights", shifts(-1, size - 1, 22h, 30h))
-  policy = Policy.new([rule("night", :in_window("nights", 0h))])
+  policy = Policy.new([night()])
   for day in 0..size {
     expect hours.classify([shift(day, 15h, 23h)], calendar, policy).totals.values() == [7h, 1h]
   }

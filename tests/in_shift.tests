@@ -1,16 +1,13 @@
-import hours { Calendar, Counting, Interval, Policy, Rule }
-import ./helpers { at, claimed, claimed_exactly, rule, shift, shifts, three_weeks_with }
-
-fn over_8(counts: Counting = :all) -> Rule {
-  rule("over 8", :in_shift(after: 8h, longest_break: 1h), counts)
-}
+import hours { Calendar, Interval, Policy, Rule }
+import ./helpers/plain_days { at, claimed, claimed_exactly, shift, shifts, three_weeks_with }
+import ./helpers/rules { night, over_8_a_shift, rule }
 
 fn peak() -> Rule { rule("peak", :in_window("peak", 0h)) }
 
 fn peak_from_noon_to(end: Duration) -> Calendar { three_weeks_with("peak", [shift(0, 12h, end)]) }
 
 test "the count runs on across the end of a day and a week, and starts afresh with each shift" {
-  expect claimed(shifts(5, 7, 19h, 31h), [over_8()])
+  expect claimed(shifts(5, 7, 19h, 31h), [over_8_a_shift()])
     == ["6 3:00-7:00 over 8", "7 3:00-7:00 over 8", "8 3:00-7:00 over 8"]
 }
 
@@ -23,7 +20,7 @@ test "the amount and the break are measured to the microsecond" {
 
 test "a shift that has reached its threshold keeps it over any number of breaks" {
   activity = [shift(0, 0h, 8h), shift(0, 9h, 10h), shift(0, 11h, 12h), shift(0, 14h, 15h)]
-  expect claimed(activity, [over_8()]) == ["0 9:00-10:00 over 8", "0 11:00-12:00 over 8"]
+  expect claimed(activity, [over_8_a_shift()]) == ["0 9:00-10:00 over 8", "0 11:00-12:00 over 8"]
 }
 
 test "with a longest break of zero, any gap ends a shift, but touching pieces don't" {
@@ -40,14 +37,14 @@ test "the amount and the longest break may be as long as a Duration can be" {
 }
 
 test "ignored time ends a shift only if it's longer than the longest break" {
-  (activity, rules) = ([shift(0, 6h, 20h)], [peak(), over_8(:unclaimed)])
+  (activity, rules) = ([shift(0, 6h, 20h)], [peak(), over_8_a_shift(:unclaimed)])
   expect claimed(activity, rules, peak_from_noon_to(13h))
     == ["0 12:00-13:00 peak", "0 15:00-20:00 over 8"]
   expect claimed(activity, rules, peak_from_noon_to(13h + 1m)) == ["0 12:00-13:01 peak"]
 }
 
 test "ignored time is a break even once the shift's overtime has begun" {
-  (activity, rules) = ([shift(0, 2h, 20h)], [peak(), over_8(:unclaimed)])
+  (activity, rules) = ([shift(0, 2h, 20h)], [peak(), over_8_a_shift(:unclaimed)])
   expect claimed(activity, rules, peak_from_noon_to(13h))
     == ["0 10:00-12:00 over 8", "0 12:00-13:00 peak", "0 13:00-20:00 over 8"]
   expect claimed(activity, rules, peak_from_noon_to(13h + 1m))
@@ -56,22 +53,23 @@ test "ignored time is a break even once the shift's overtime has begun" {
 
 test "a gap and the ignored time beside it make one break" {
   (activity, calendar) = ([shift(0, 6h, 13h), shift(0, 14h, 20h)], peak_from_noon_to(13h))
-  expect claimed(activity, [peak(), over_8(:unclaimed)], calendar) == ["0 12:00-13:00 peak"]
-  expect claimed(activity, [peak(), over_8(:all)], calendar)
+  expect claimed(activity, [peak(), over_8_a_shift(:unclaimed)], calendar) == ["0 12:00-13:00 peak"]
+  expect claimed(activity, [peak(), over_8_a_shift(:all)], calendar)
     == ["0 12:00-13:00 peak", "0 15:00-20:00 over 8"]
 }
 
 test "time where the rule is barred still counts, and keeps the shift going" {
-  off_peak = Rule { ..over_8(), confined: :outside("peak") }
+  off_peak = Rule { ..over_8_a_shift(), confined: :outside("peak") }
   expect claimed([shift(0, 6h, 20h)], [off_peak], peak_from_noon_to(16h))
     == ["0 16:00-20:00 over 8"]
 }
 
 test "overtime is missed if the rule ignores a night premium in the middle of the shift" {
   calendar = three_weeks_with("nights", shifts(-1, 20, 22h, 30h))
-  (activity, night) = ([shift(0, 16h, 34h)], rule("night", :in_window("nights", 0h)))
-  expect claimed(activity, [night, over_8(:unclaimed)], calendar) == ["0 22:00-30:00 night"]
-  expect claimed(activity, [night, over_8(:all)], calendar)
+  activity = [shift(0, 16h, 34h)]
+  expect claimed(activity, [night(), over_8_a_shift(:unclaimed)], calendar)
+    == ["0 22:00-30:00 night"]
+  expect claimed(activity, [night(), over_8_a_shift(:all)], calendar)
     == ["0 22:00-30:00 night", "1 6:00-10:00 over 8"]
 }
 
@@ -79,6 +77,6 @@ test "a pay period needs all of the shift that it starts in, even during a break
   history = [shift(6, 6h, 14h), shift(6, 16h, 19h), shift(6, 20h, 23h + 30m)]
   (first, premium) = each((0, 4h), (1, 4h), (2, 1h))
   activity = history[first..] + [shift(7, 30m, 6h)]
-  report = hours.classify(activity, Calendar.new(), Policy.new([over_8()]))
-  expect report.during(Interval { start: at(7), end: at(14) }).totals["premium"] == premium
+  report = hours.classify(activity, Calendar.new(), Policy.new([over_8_a_shift()]))
+  expect report.during(Interval { start: at(7), end: at(14) }).totals["over 8"] == premium
 }

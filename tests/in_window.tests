@@ -1,5 +1,6 @@
 import hours { ActivityError, Interval, MissingSet, Policy }
-import ./helpers { at, claimed, rule, shift, shifts, three_weeks, three_weeks_with }
+import ./helpers/plain_days { at, claimed, shift, shifts, three_weeks, three_weeks_with }
+import ./helpers/rules { holiday, night, rule }
 
 test "a threshold of zero gets all of a window, from its start up to its end" {
   calendar = three_weeks_with("peak", [shift(0, 10h, 12h)])
@@ -28,16 +29,15 @@ test "a pay period needs the earlier part of the window that it starts in, and n
   policy = Policy.new([rule("late", :in_window("nights", 3h))])
   (start, premium) = each((at(0), 5h), (at(6, 22h), 5h), (at(7), 3h))
   report = hours.classify([Interval { start, end: at(7, 6h) }], calendar, policy)
-  expect report.during(Interval { start: at(7), end: at(14) }).totals["premium"] == premium
+  expect report.during(Interval { start: at(7), end: at(14) }).totals["late"] == premium
 }
 
 test "a worked holiday keeps a run of days going, unless it's ignored" {
   calendar = three_weeks_with("holidays", [shift(2, 0h, 24h)])
-  holiday = rule("holiday", :in_window("holidays", 0h))
   seventh: hours.Threshold = :consecutive_day(7, 0h, :within_week)
-  expect claimed(shifts(0, 6, 9h, 13h), [holiday, rule("seventh", seventh)], calendar)
+  expect claimed(shifts(0, 6, 9h, 13h), [holiday(), rule("seventh", seventh)], calendar)
     == ["2 9:00-13:00 holiday", "6 9:00-13:00 seventh"]
-  expect claimed(shifts(0, 6, 9h, 13h), [holiday, rule("seventh", seventh, :unclaimed)], calendar)
+  expect claimed(shifts(0, 6, 9h, 13h), [holiday(), rule("seventh", seventh, :unclaimed)], calendar)
     == ["2 9:00-13:00 holiday"]
 }
 
@@ -48,7 +48,7 @@ test "a set that no rule names changes nothing" {
 }
 
 test "a missing set is reported after bad activity, and before activity outside the calendar" {
-  rules = [rule("daily", :daily(8h)), rule("night", :in_window("nights", 0h))]
+  rules = [rule("daily", :daily(8h)), night()]
   calendar = three_weeks_with("Nights", [])
   (outside, twice) = (shift(-1, 8h, 9h), shift(0, 8h, 9h))
   expect claimed([], rules, calendar) fails MissingSet { rule: "night", set: "nights" }

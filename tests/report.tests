@@ -1,5 +1,5 @@
 import hours { Calendar, Interval, Policy, Rule, Stretch }
-import ./helpers { at, shift, shifts, three_weeks }
+import ./helpers/plain_days { at, shift, shifts, three_weeks }
 
 fn overtime_policy() -> Policy {
   Policy.new([

@@ -1,5 +1,6 @@
 import hours { Calendar, OutsideCalendar }
-import ./helpers { at, claimed, claimed_exactly, rule, shift, shifts }
+import ./helpers/plain_days { at, claimed, claimed_exactly, shift, shifts }
+import ./helpers/rules { rule }
 
 test "the seventh day has one rate for eight hours, and then another" {
   rules = [

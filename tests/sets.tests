@@ -1,5 +1,5 @@
 import hours { Calendar, Interval, InvalidSet }
-import ./helpers { shift }
+import ./helpers/plain_days { shift }
 
 fn kept(windows: [Interval]) -> List<Interval> {
   var calendar = Calendar.new()

@@ -1,9 +1,6 @@
-import hours { Calendar, Counting, RestPremium, Rule }
-import ./helpers { claimed, claimed_exactly, rule, shift }
-
-fn rest(applies: RestPremium, counts: Counting = :all) -> Rule {
-  rule("rest", :short_rest(minimum: 10h, longest_break: 1h, applies: applies), counts)
-}
+import hours { Calendar, RestPremium }
+import ./helpers/plain_days { claimed, claimed_exactly, shift }
+import ./helpers/rules { rest, rule }
 
 test "a short rest claims the whole shift, or just the time that should have been rest" {
   activity = [shift(0, 15h, 23h), shift(1, 6h, 7h), shift(1, 8h, 14h), shift(2, 6h, 14h)]

@@ -1,6 +1,7 @@
-// Short ways to write cases. Days have 24 hours, and day 0 starts a week.
+// Short ways to write cases that need no time zone. Days have 24 hours, and day 0 starts a week.
 
-import hours { Calendar, Counting, Interval, Policy, Rule, Threshold }
+import hours { Calendar, Interval, Policy, Rule, Threshold }
+import ./rules { rule }
 
 pub fn at(day: Int, time: Duration = 0s) -> Moment { Moment.epoch() + day * 24h + time }
 
@@ -23,20 +24,19 @@ pub fn three_weeks_with(set: Str, windows: [Interval]) -> Calendar {
   calendar
 }
 
-pub fn rule(name: Str, threshold: Threshold, counts: Counting = :all) -> Rule {
-  Rule { name, class: "premium", threshold, counts }
-}
-
-// The stretches that rules claim, each as "day start-end rule".
+// The stretches that rules claim, each as "day start-end rule". The rules are all given one class,
+// so that it shows if stretches are joined by their class and not by their rule.
 pub fn claimed(
   activity: [Interval],
   rules: [Rule],
   calendar: Calendar = three_weeks(),
 ) -> List<Text> {
-  hours.classify(activity, calendar, Policy.new(rules)).stretches.filter_map(stretch => {
+  policy = Policy.new(rules.map(given => Rule { ..given, class: "premium" }))
+  hours.classify(activity, calendar, policy).stretches.filter_map(stretch => {
     name = try stretch.rule
     day = (stretch.start - at(0)) / 24h
-    "{day} {clock(stretch.start - at(day))}-{clock(stretch.end - at(day))} {name}"
+    (start, end) = (stretch.start - at(day), stretch.end - at(day))
+    "{day} {hours_and_minutes(start)}-{hours_and_minutes(end)} {name}"
   })
 }
 
@@ -47,7 +47,7 @@ pub fn claimed_exactly(activity: [Interval], threshold: Threshold) -> List<Inter
     .map(stretch => Interval { start: stretch.start, end: stretch.end })
 }
 
-fn clock(time: Duration) -> Text {
+fn hours_and_minutes(time: Duration) -> Text {
   require time == time.round_down(1m)
 
   "{time / 1h}:{(time / 1m % 60).zero_pad(2)}"
