@@ -5,6 +5,7 @@ import random
 import time { Date }
 import tzdata
 import zone { LocalTime, Offset, Zone }
+import ./helpers/zones { zone_named }
 
 // A time on the clock face is written as the moment when UTC's clocks would show it.
 fn local(face: Moment) -> LocalTime { Zone.new_utc().to_local(face) }
@@ -36,7 +37,7 @@ fn expect_edges(time_zone: Zone, faces: [Moment], moments: [Moment]) {
 }
 
 test "in every zone, a skipped time means the jump, and a repeated one its first showing" {
-  time_zone = tzdata.load(each(tzdata.names())) else panic("not a time zone")
+  time_zone = zone_named(each(tzdata.names()))
   var change = Date { year: 1800, month: 1, day: 1 }.start_of_day()
   while time_zone.next_change(change) is some(next) and time.date(next).year < 2040 {
     change = next

@@ -4,65 +4,14 @@ import hours {
   Calendar, Counting, Interval, InvalidRule, InvalidSet, MissingSet, OutsideCalendar, Policy, Rule,
   Threshold, Weekday,
 }
-import time { Date, TimeOfDay }
-import tzdata
-import zone { Zone }
+import ./helpers/chicago {
+  chicago, holiday_week, moment, overnight, span, stretches, totals, week_of, week_with,
+  week_with_nights, weeks_of,
+}
+import ./helpers/readme { readme_says }
 import ./helpers/rules { holiday, night, over_8_a_shift, rest, rule }
+import ./helpers/zones { time_of_day }
 import ./history
-
-const readme: [u8] = embed "../README.md"
-
-// Where a right answer would surprise a user, its test also checks that they're warned.
-fn readme_says(words: Str) -> Bool { readme.contains(words) }
-
-fn chicago() -> Zone {
-  tzdata.load("America/Chicago") else panic("tzdata has this zone")
-}
-
-fn date(text: Str) -> Date { Date.parse("2027-{text}") else panic("not a date") }
-
-fn clock(text: Str) -> TimeOfDay { TimeOfDay.parse("{text}:00") else panic("not a time of day") }
-
-fn moment(text: Str) -> Moment {
-  local = zone.parse("%F %H:%M", "2027-{text}") else panic("not a time")
-  :unique(found) = local.moment_in(chicago()) else panic("skipped or repeated")
-  found
-}
-
-fn span(start: Str, end: Str) -> Interval { Interval { start: moment(start), end: moment(end) } }
-
-fn week_of(day: Str) -> Calendar {
-  hours.calendar_in_zone(chicago(), date(day), date(day), :monday)
-}
-
-fn week_with(day: Str, set: Str, weekdays: [Weekday], start: Str, end: Str) -> Calendar {
-  var calendar = week_of(day)
-  windows = hours.windows_on_weekdays(chicago(), calendar, weekdays, clock(start), clock(end))
-  calendar.add_set(set, windows)
-  calendar
-}
-
-fn week_with_nights(day: Str) -> Calendar {
-  week_with(day, "nights", Weekday.all, "22:00", "06:00")
-}
-
-fn holiday_week(set: Str, dates: [Str]) -> Calendar {
-  var calendar = week_with_nights("01-18")
-  calendar.add_set(set, hours.windows_on_dates(chicago(), dates.map(date)))
-  calendar
-}
-
-fn stretches(work: [Interval], calendar: Calendar, rules: [Rule]) -> List<Text> {
-  hours.classify(work, calendar, Policy.new(rules)).stretches.map(stretch => {
-    start = chicago().format("%a %H:%M", stretch.start)
-    "{start}-{chicago().format("%H:%M", stretch.end)} {stretch.class}"
-  })
-}
-
-// The regular time, and then each rule's.
-fn totals(work: [Interval], calendar: Calendar, rules: [Rule]) -> List<Duration> {
-  hours.classify(work, calendar, Policy.new(rules)).totals.values()
-}
 
 fn six_days() -> List<Interval> {
   List.filled_by(6, day => span("01-{18 + day} 08:00", "01-{18 + day} 17:00"))
@@ -177,11 +126,6 @@ test "an empty set of holidays leaves a total of zero" {
   expect totals(six_days(), holiday_week("holidays", []), holiday_rules()) == [40h, 0h, 14h]
 }
 
-// From `start` on this day of January to `end` on the next.
-fn overnight(day: Int, start: Str, end: Str) -> Interval {
-  span("01-{day.zero_pad(2)} {start}", "01-{(day + 1).zero_pad(2)} {end}")
-}
-
 test "three 12-hour nights earn 12 hours of overtime, with or without days and weeks" {
   work = [4, 6, 8].map(day => overnight(day, "19:00", "07:00"))
   calendar = each(week_of("01-04"), Calendar.new())
@@ -207,7 +151,7 @@ test "exactly the longest break doesn't end a shift, and adds nothing to it" {
 }
 
 test "a shift's count runs on across the end of a week and a clock change" {
-  calendar = hours.calendar_in_zone(chicago(), date("01-10"), date("11-07"), :monday)
+  calendar = weeks_of("01-10", "11-07")
   expect stretches([span("01-10 20:00", "01-11 06:00")], calendar, [over_8_a_shift()])
     == ["Sun 20:00-04:00 regular", "Mon 04:00-06:00 over 8"]
   expect stretches([span("11-06 22:00", "11-07 06:00")], calendar, [over_8_a_shift()])
@@ -276,13 +220,9 @@ test "an amount of zero is all of the shift, and a negative amount or break is r
   }
 }
 
-fn two_weeks(day_starts_at: Str = "00:00") -> Calendar {
-  hours.calendar_in_zone(chicago(), date("01-04"), date("01-11"), :monday, clock(day_starts_at))
-}
-
 // The regular time and the short-rest premium, in the pay period that starts on 11 January.
 fn second_week_totals(work: [Interval]) -> List<Duration> {
-  report = hours.classify(work, two_weeks(), Policy.new([rest(:whole_shift)]))
+  report = hours.classify(work, weeks_of("01-04", "01-11"), Policy.new([rest(:whole_shift)]))
   report.during(span("01-11 00:00", "01-18 00:00")).totals.values()
 }
 
@@ -291,7 +231,12 @@ test "the advised history keeps a short rest's premium if a period starts in a s
   broken: List<Interval> = [span("01-10 21:00", "01-10 23:30"), span("01-11 00:30", "01-11 06:00")]
   (later, premium) = each((night, 6h), (broken, 5h + 30m))
   work = [span("01-10 05:00", "01-10 13:00")] + later
-  advised = history.as_advised(work, two_weeks(), [rest(:whole_shift)], moment("01-11 00:00"))
+  advised = history.as_advised(
+    work,
+    weeks_of("01-04", "01-11"),
+    [rest(:whole_shift)],
+    moment("01-11 00:00"),
+  )
   expect second_week_totals(advised) == [0h, premium]
   expect advised == work
 }
@@ -324,12 +269,12 @@ fn evenings(late: Duration) -> List<Interval> {
 
 test "a minute past midnight uses up a day off, unless days start later, and users are warned" {
   rules = [rule("seventh", :consecutive_day(7, 0h, :across_weeks))]
-  expect totals(evenings(late: 0m), two_weeks(), rules) == [88h, 0h]
-  expect totals(evenings(late: 1m), two_weeks(), rules) == [48h, 40h + 1m]
-  expect stretches(evenings(late: 1m), two_weeks(), rules)[6..]
+  expect totals(evenings(late: 0m), weeks_of("01-04", "01-11"), rules) == [88h, 0h]
+  expect totals(evenings(late: 1m), weeks_of("01-04", "01-11"), rules) == [48h, 40h + 1m]
+  expect stretches(evenings(late: 1m), weeks_of("01-04", "01-11"), rules)[6..]
     == ["Sun 00:00-00:01 seventh"]
       + ["Mon", "Tue", "Wed", "Thu", "Fri"].map(day => "{day} 16:00-00:00 seventh")
-  expect totals(evenings(late: 1m), two_weeks("04:00"), rules) == [88h + 1m, 0h]
+  expect totals(evenings(late: 1m), weeks_of("01-04", "01-11", "04:00"), rules) == [88h + 1m, 0h]
 
   expect readme_says("Any counted time in a day makes it part of a run")
   expect readme_says("start your days at a time that nobody works across")
@@ -341,14 +286,14 @@ test "late work joins runs of every kind just when it goes past the start of a d
   (late, day_start) = (each(0h, 1us, 1m, 4h, 4h + 1us, 7h), each(0, 4))
   monday = Interval { start: moment("01-04 16:00"), end: moment("01-05 00:00") + late }
   work = [monday, span("01-06 08:00", "01-06 22:00")]
-  premium = totals(work, two_weeks("0{day_start}:00"), [rule("run", threshold)])[1]
+  premium = totals(work, weeks_of("01-04", "01-11", "0{day_start}:00"), [rule("run", threshold)])[1]
   expect (premium > 0h) == (late > day_start * 1h)
 }
 
 test "starting the days later moves the daily rules' days too" {
   (work, rules) = ([overnight(4, "16:00", "02:00")], [rule("daily", :daily(8h))])
-  expect totals(work, two_weeks(), rules) == [10h, 0h]
-  expect totals(work, two_weeks("04:00"), rules) == [8h, 2h]
+  expect totals(work, weeks_of("01-04", "01-11"), rules) == [10h, 0h]
+  expect totals(work, weeks_of("01-04", "01-11", "04:00"), rules) == [8h, 2h]
   expect readme_says("moves the daily rules' days too")
 }
 
@@ -356,20 +301,32 @@ test "ignoring overtime misses the short rest after a long day, and users are wa
   work = [span("01-04 08:00", "01-04 23:00"), span("01-05 05:00", "01-05 13:00")]
   daily = rule("daily", :daily(8h))
   long_day: List<Text> = ["Mon 08:00-16:00 regular", "Mon 16:00-23:00 daily"]
-  expect stretches(work, two_weeks(), [rest(:until_rested), daily])
+  expect stretches(work, weeks_of("01-04", "01-11"), [rest(:until_rested), daily])
     == long_day + ["Tue 05:00-09:00 rest", "Tue 09:00-13:00 regular"]
 
   ignoring = rest(:until_rested, each(:unclaimed, :all_except(["daily"])))
-  expect stretches(work, two_weeks(), [ignoring, daily]) == long_day + ["Tue 05:00-13:00 regular"]
+  expect stretches(work, weeks_of("01-04", "01-11"), [ignoring, daily])
+    == long_day + ["Tue 05:00-13:00 regular"]
   expect readme_says("A short-rest rule that ignores overtime misses the rest after a long day")
 }
 
 // Saturdays from 22:00 to 02:30 and Sundays up to 06:00, made separately and put in one set.
 fn week_with_late_and_early(day: Str, sundays_from: Str) -> Calendar {
   var calendar = week_of(day)
-  late = hours.windows_on_weekdays(chicago(), calendar, [:saturday], clock("22:00"), clock("02:30"))
-  early =
-    hours.windows_on_weekdays(chicago(), calendar, [:sunday], clock(sundays_from), clock("06:00"))
+  late = hours.windows_on_weekdays(
+    chicago(),
+    calendar,
+    [:saturday],
+    time_of_day("22:00"),
+    time_of_day("02:30"),
+  )
+  early = hours.windows_on_weekdays(
+    chicago(),
+    calendar,
+    [:sunday],
+    time_of_day(sundays_from),
+    time_of_day("06:00"),
+  )
   calendar.add_set("nights", late + early)
   calendar
 }

@@ -3,10 +3,10 @@
 
 import hours { Calendar, Interval, Policy, Rule, Weekday }
 import random
-import time { Date, TimeOfDay }
-import tzdata
+import ./helpers/chicago { chicago }
 import ./helpers/plain_days { at, shift, shifts }
 import ./helpers/rules { night, rule }
+import ./helpers/zones { date, time_of_day }
 
 const size = 200_000
 
@@ -84,15 +84,14 @@ test "a short history doesn't pay for all of a long calendar's windows" {
 }
 
 test "a calendar can span centuries" {
-  chicago = tzdata.load("America/Chicago") else panic("tzdata has this zone")
-  (first, last) = (Date { year: 2001, month: 1, day: 1 }, Date { year: 2400, month: 12, day: 31 })
-  calendar = hours.calendar_in_zone(chicago, first, last, :monday)
+  (first, last) = (date("2001-01-01"), date("2400-12-31"))
+  calendar = hours.calendar_in_zone(chicago(), first, last, :monday)
   expect (calendar.days.size - 1, calendar.weeks.size - 1) == (146_097, 20_871)
 
-  evening = TimeOfDay { hour: 22, minute: 0, second: 0, ms: 0 }
-  nights = hours.windows_on_weekdays(chicago, calendar, Weekday.all, evening, evening.plus(8h))
+  evening = time_of_day("22:00")
+  nights = hours.windows_on_weekdays(chicago(), calendar, Weekday.all, evening, evening.plus(8h))
   expect nights.size == 146_098
-  expect hours.windows_on_dates(chicago, first.through(last).reversed()).size == 146_097
+  expect hours.windows_on_dates(chicago(), first.through(last).reversed()).size == 146_097
 }
 
 test "two years with a job in every minute can be billed by the hour" {

@@ -1,15 +1,7 @@
 import hours { Calendar, Interval, Weekday }
-import time { Date, TimeOfDay }
-import tzdata
 import zone { Offset, Zone }
-
-fn date(text: Str) -> Date { Date.parse(text) else panic("not a date") }
-
-fn clock(text: Str) -> TimeOfDay { TimeOfDay.parse("{text}:00") else panic("not a time of day") }
-
-fn zone_named(name: Str) -> Zone { tzdata.load(name) else panic("not a time zone") }
-
-fn chicago() -> Zone { zone_named("America/Chicago") }
+import ./helpers/chicago { chicago }
+import ./helpers/zones { date, time_of_day, zone_named }
 
 // Each window as "day-of-month start+minutes".
 fn shown(time_zone: Zone, windows: [Interval]) -> List<Text> {
@@ -17,14 +9,15 @@ fn shown(time_zone: Zone, windows: [Interval]) -> List<Text> {
 }
 
 fn on_dates(time_zone: Zone, dates: [Str], starts_at: Str) -> List<Text> {
-  shown(time_zone, hours.windows_on_dates(time_zone, dates.map(date), clock(starts_at)))
+  shown(time_zone, hours.windows_on_dates(time_zone, dates.map(date), time_of_day(starts_at)))
 }
 
 // The windows for a calendar of just one day in Chicago.
 fn around(day: Str, weekdays: [Weekday], start: Str, end: Str) -> List<Text> {
   whole = hours.windows_on_dates(chicago(), [date(day)])[0]
   calendar = Calendar.new(days: [whole.start, whole.end])
-  windows = hours.windows_on_weekdays(chicago(), calendar, weekdays, clock(start), clock(end))
+  windows =
+    hours.windows_on_weekdays(chicago(), calendar, weekdays, time_of_day(start), time_of_day(end))
   shown(chicago(), windows)
 }
 
@@ -42,7 +35,7 @@ test "dates and whole weekdays have the calendar's own boundaries, skipped or re
     ("America/Havana", "2027-03-14"),
     ("Pacific/Apia", "2011-12-30"),
   )
-  (time_zone, start) = (zone_named(name), clock(each("00:00", "01:30", "02:30", "23:00")))
+  (time_zone, start) = (zone_named(name), time_of_day(each("00:00", "01:30", "02:30", "23:00")))
   calendar = hours.calendar_in_zone(time_zone, date(day), date(day), :wednesday, start)
   days = List.filled_by(calendar.days.size - 1, at => Interval {
     start: calendar.days[at],
@@ -69,7 +62,7 @@ test "a window's weekday is that of its start" {
 
 test "a calendar with no days has no weekly windows" {
   calendar = Calendar.new(days: List.filled(each(0, 1), Moment.epoch()))
-  noon = clock("12:00")
+  noon = time_of_day("12:00")
   expect hours.windows_on_weekdays(chicago(), calendar, Weekday.all, noon, noon) == []
 }
 
@@ -91,13 +84,18 @@ test "a window's edge is at the jump if it's skipped, and its first showing if i
 test "a window ends by the next one's start, even if the clocks go back to a time they jumped over" {
   // At 02:00 they go forward an hour, and ten minutes later they go back.
   (usual, ahead) = (Offset { seconds: 0, name: "usual" }, Offset { seconds: 3600, name: "ahead" })
-  jump = date("2027-03-14").at(clock("02:00"))
+  jump = date("2027-03-14").at(time_of_day("02:00"))
   time_zone = Zone.from_changes(usual, [(jump, ahead), (jump + 10m, usual)])
 
   // The next window is beyond the calendar.
   calendar = Calendar.new(days: [jump - 1h, jump])
-  expect hours.windows_on_weekdays(time_zone, calendar, Weekday.all, clock("03:00"), clock("02:30"))
-    == [Interval { start: jump - 23h, end: jump }]
+  expect hours.windows_on_weekdays(
+    time_zone,
+    calendar,
+    Weekday.all,
+    time_of_day("03:00"),
+    time_of_day("02:30"),
+  ) == [Interval { start: jump - 23h, end: jump }]
 }
 
 test "a window may reach outside the years that a Date can hold" {
@@ -111,8 +109,8 @@ test "a window may reach outside the years that a Date can hold" {
     Zone.new_utc(),
     calendar,
     Weekday.all,
-    clock("22:00"),
-    clock("06:00"),
+    time_of_day("22:00"),
+    time_of_day("06:00"),
   ) == nights
 }
 
@@ -121,7 +119,7 @@ test "a moment is in a window just when the clocks say so, whatever the zone's o
   time_zone = Zone.from_changes(Offset { seconds, name: "fixed" }, [])
   (weekday, start, length) = (each(Weekday.all), each(0, 9, 23), each(1, 8, 24))
   calendar = hours.calendar_in_zone(time_zone, date("2027-01-04"), date("2027-01-04"), :monday)
-  opens = clock("00:00").plus(start * 1h)
+  opens = time_of_day("00:00").plus(start * 1h)
   windows =
     hours.windows_on_weekdays(time_zone, calendar, [weekday], opens, opens.plus(length * 1h))
   for hour in 0..7 * 24 {

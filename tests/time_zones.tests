@@ -1,18 +1,15 @@
 import hours { Calendar, DatesError, Weekday }
 import time { Date, TimeOfDay }
-import tzdata
-import zone
+import zone { Zone }
+import ./helpers/zones { date, time_of_day, zone_named }
 
-fn date(text: Str) -> Date { Date.parse(text) else panic("not a date") }
-
-fn week_of(zone_name: Str, day: Str, starts_at: Str = "00:00:00") -> Calendar {
-  time_zone = tzdata.load(zone_name) else panic("not a time zone")
-  day_starts_at = TimeOfDay.parse(starts_at) else panic("not a time of day")
-  hours.calendar_in_zone(time_zone, date(day), date(day), :friday, day_starts_at)
+fn week_from_friday(zone_name: Str, day: Str, starts_at: Str = "00:00") -> Calendar {
+  time_zone = zone_named(zone_name)
+  hours.calendar_in_zone(time_zone, date(day), date(day), :friday, time_of_day(starts_at))
 }
 
 fn in_utc(first: Str, last: Str, week_starts_on: Weekday) -> Calendar {
-  hours.calendar_in_zone(zone.Zone.new_utc(), date(first), date(last), week_starts_on)
+  hours.calendar_in_zone(Zone.new_utc(), date(first), date(last), week_starts_on)
 }
 
 fn lengths(boundaries: [Moment]) -> List<Duration> {
@@ -30,14 +27,14 @@ test "the dates are widened to whole weeks" {
 }
 
 // The date on the zone's clocks at each boundary, where they have to show `starts_at`.
-fn dates_shown(boundaries: [Moment], time_zone: zone.Zone, starts_at: TimeOfDay) -> List<Date> {
+fn dates_shown(boundaries: [Moment], time_zone: Zone, starts_at: TimeOfDay) -> List<Date> {
   expect boundaries.all(boundary => time_zone.to_local(boundary).time == starts_at)
   boundaries.map(boundary => time_zone.to_local(boundary).date)
 }
 
 test "days and weeks start when the clocks say, and no week is missing or spare" {
-  time_zone = tzdata.load(each("America/Chicago", "Australia/Lord_Howe")) else panic("not a zone")
-  starts_at = TimeOfDay.parse(each("00:00:00", "06:30:00", "23:00:00")) else panic("not a time")
+  time_zone = zone_named(each("America/Chicago", "Australia/Lord_Howe"))
+  starts_at = time_of_day(each("00:00", "06:30", "23:00"))
   weekday = each(Weekday.all)
 
   // The clocks of both zones change between these dates, which fall on each day of the week.
@@ -54,26 +51,27 @@ test "days and weeks start when the clocks say, and no week is missing or spare"
 }
 
 test "a day is shorter or longer when the clocks change" {
-  spring = week_of("America/Los_Angeles", "2027-03-14")
+  spring = week_from_friday("America/Los_Angeles", "2027-03-14")
   expect lengths(spring.days) == [24h, 24h, 23h, 24h, 24h, 24h, 24h]
   expect lengths(spring.weeks) == [167h]
-  expect lengths(week_of("America/Los_Angeles", "2026-11-01").days[..4]) == [24h, 24h, 25h]
+  expect lengths(week_from_friday("America/Los_Angeles", "2026-11-01").days[..4]) == [24h, 24h, 25h]
 }
 
 test "a day may start at a time that the clocks skip or repeat" {
   name = each("America/Los_Angeles", "America/Chicago")
-  expect lengths(week_of(name, "2027-03-14", "02:30:00").days[..4]) == [24h, 23h + 30m, 23h + 30m]
-  expect lengths(week_of(name, each("2026-11-01", "2027-11-07"), "01:30:00").days[..4])
+  expect lengths(week_from_friday(name, "2027-03-14", "02:30").days[..4])
+    == [24h, 23h + 30m, 23h + 30m]
+  expect lengths(week_from_friday(name, each("2026-11-01", "2027-11-07"), "01:30").days[..4])
     == [24h, 24h, 25h]
 }
 
 test "the date that Samoa skipped isn't a day off" {
-  expect lengths(week_of("Pacific/Apia", "2011-12-30").days) == List.filled(6, 24h)
+  expect lengths(week_from_friday("Pacific/Apia", "2011-12-30").days) == List.filled(6, 24h)
 }
 
 test "a day that starts partway through the date that Samoa skipped starts at the jump" {
-  expect lengths(week_of("Pacific/Apia", "2011-12-29", "07:00:00").days).last() == 17h
-  expect lengths(week_of("Pacific/Apia", "2011-12-30", "07:00:00").days[..3]) == [7h, 24h]
+  expect lengths(week_from_friday("Pacific/Apia", "2011-12-29", "07:00").days).last() == 17h
+  expect lengths(week_from_friday("Pacific/Apia", "2011-12-30", "07:00").days[..3]) == [7h, 24h]
 }
 
 test "dates that make no calendar are refused" {
