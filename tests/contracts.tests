@@ -5,12 +5,11 @@ import hours {
   Threshold, Weekday,
 }
 import ./helpers/chicago {
-  chicago, holiday_week, moment, overnight, span, stretches, totals, week_of, week_with,
-  week_with_nights, weeks_of,
+  holiday_week, moment, overnight, span, stretches, totals, week_of, week_with, week_with_nights,
+  weeks_of,
 }
 import ./helpers/readme { readme_says }
 import ./helpers/rules { holiday, night, over_8_a_shift, rest, rule }
-import ./helpers/zones { time_of_day }
 import ./history
 
 fn six_days() -> List<Interval> {
@@ -91,18 +90,6 @@ test "a window that began before the calendar still applies" {
     == ["Mon 04:00-06:00 night", "Mon 06:00-08:00 regular", "Sun 04:00-08:00 regular"]
 }
 
-test "a night is shorter or longer when the clocks change" {
-  (spring, fall) = (span("03-13 20:00", "03-14 08:00"), span("11-06 20:00", "11-07 08:00"))
-  expect totals([spring], week_with_nights("03-13"), [night()]) == [4h, 7h]
-  expect totals([fall], week_with_nights("11-06"), [night()]) == [4h, 9h]
-}
-
-test "a clock change never causes a refusal" {
-  expect week_with("03-14", "early", [:sunday], "02:30", "03:00").sets["early"] == []
-  expect week_with("03-14", "open", Weekday.all, "03:00", "02:30").sets["open"].last_items(2)
-    == [span("03-13 03:00", "03-14 03:00"), span("03-14 03:00", "03-15 02:30")]
-}
-
 test "overlapping windows, a misnamed set and work beyond the days are refused" {
   var calendar = week_with_nights("01-04")
   (morning, noon) = (span("01-04 08:00", "01-04 12:00"), span("01-04 11:00", "01-04 13:00"))
@@ -150,13 +137,10 @@ test "exactly the longest break doesn't end a shift, and adds nothing to it" {
   expect totals(two_shifts, calendar, [over_8_a_shift()]) == [9h + 59m, 0h]
 }
 
-test "a shift's count runs on across the end of a week and a clock change" {
+test "a shift's count runs on across the end of a week" {
   calendar = weeks_of("01-10", "11-07")
   expect stretches([span("01-10 20:00", "01-11 06:00")], calendar, [over_8_a_shift()])
     == ["Sun 20:00-04:00 regular", "Mon 04:00-06:00 over 8"]
-  expect stretches([span("11-06 22:00", "11-07 06:00")], calendar, [over_8_a_shift()])
-    == ["Sat 22:00-05:00 regular", "Sun 05:00-06:00 over 8"]
-  expect totals([span("03-13 22:00", "03-14 07:00")], calendar, [over_8_a_shift()]) == [8h, 0h]
 }
 
 test "weekly overtime can ignore overtime by the shift" {
@@ -308,42 +292,4 @@ test "ignoring overtime misses the short rest after a long day, and users are wa
   expect stretches(work, weeks_of("01-04", "01-11"), [ignoring, daily])
     == long_day + ["Tue 05:00-13:00 regular"]
   expect readme_says("A short-rest rule that ignores overtime misses the rest after a long day")
-}
-
-// Saturdays from 22:00 to 02:30 and Sundays up to 06:00, made separately and put in one set.
-fn week_with_late_and_early(day: Str, sundays_from: Str) -> Calendar {
-  var calendar = week_of(day)
-  late = hours.windows_on_weekdays(
-    chicago(),
-    calendar,
-    [:saturday],
-    time_of_day("22:00"),
-    time_of_day("02:30"),
-  )
-  early = hours.windows_on_weekdays(
-    chicago(),
-    calendar,
-    [:sunday],
-    time_of_day(sundays_from),
-    time_of_day("06:00"),
-  )
-  calendar.add_set("nights", late + early)
-  calendar
-}
-
-test "windows on either side of a skipped time can share a set, unless they really overlap" {
-  calendar = week_with_late_and_early("03-08", sundays_from: "03:00")
-  expect calendar.sets["nights"]
-    == [span("03-13 22:00", "03-14 03:00"), span("03-14 03:00", "03-14 06:00")]
-  expect calendar.sets["nights"][0].length() == 4h
-
-  work = [span("03-13 20:00", "03-14 08:00")]
-  expect totals(work, calendar, [night()]) == [4h, 7h]
-  expect stretches(work, calendar, [night()])
-    == ["Sat 20:00-22:00 regular", "Sat 22:00-06:00 night", "Sun 06:00-08:00 regular"]
-
-  expect week_with_late_and_early("03-08", sundays_from: "01:00") fails InvalidSet {
-    name: "nights",
-    problem: :overlap(_, _),
-  }
 }

@@ -1,19 +1,19 @@
+// The days and weeks that `calendar_in_zone` makes. For clock changes, see clock_changes.tests.
+
 import hours { Calendar, DatesError, Weekday }
 import time { Date, TimeOfDay }
 import zone { Zone }
+import ./helpers/shown { lengths }
 import ./helpers/zones { date, time_of_day, zone_named }
-
-fn week_from_friday(zone_name: Str, day: Str, starts_at: Str = "00:00") -> Calendar {
-  time_zone = zone_named(zone_name)
-  hours.calendar_in_zone(time_zone, date(day), date(day), :friday, time_of_day(starts_at))
-}
 
 fn in_utc(first: Str, last: Str, week_starts_on: Weekday) -> Calendar {
   hours.calendar_in_zone(Zone.new_utc(), date(first), date(last), week_starts_on)
 }
 
-fn lengths(boundaries: [Moment]) -> List<Duration> {
-  List.filled_by(boundaries.size - 1, index => boundaries[index + 1] - boundaries[index])
+// The date on the zone's clocks at each boundary, where they have to show `starts_at`.
+fn dates_shown(boundaries: [Moment], time_zone: Zone, starts_at: TimeOfDay) -> List<Date> {
+  expect boundaries.all(boundary => time_zone.to_local(boundary).time == starts_at)
+  boundaries.map(boundary => time_zone.to_local(boundary).date)
 }
 
 test "the dates are widened to whole weeks" {
@@ -24,12 +24,6 @@ test "the dates are widened to whole weeks" {
     == [date("2027-01-03"), date("2027-01-10"), date("2027-01-17")]
   expect from_sunday.days[0] == from_sunday.weeks[0]
     and lengths(from_sunday.days) == List.filled(14, 24h)
-}
-
-// The date on the zone's clocks at each boundary, where they have to show `starts_at`.
-fn dates_shown(boundaries: [Moment], time_zone: Zone, starts_at: TimeOfDay) -> List<Date> {
-  expect boundaries.all(boundary => time_zone.to_local(boundary).time == starts_at)
-  boundaries.map(boundary => time_zone.to_local(boundary).date)
 }
 
 test "days and weeks start when the clocks say, and no week is missing or spare" {
@@ -48,30 +42,6 @@ test "days and weeks start when the clocks say, and no week is missing or spare"
   expect weeks
     == days.filter(day => zone.format("%A", day.start_of_day()).lower_ascii() == weekday.name)
   expect weeks[0] <= first < weeks[1] and weeks[weeks.size - 2] <= last < weeks[weeks.size - 1]
-}
-
-test "a day is shorter or longer when the clocks change" {
-  spring = week_from_friday("America/Los_Angeles", "2027-03-14")
-  expect lengths(spring.days) == [24h, 24h, 23h, 24h, 24h, 24h, 24h]
-  expect lengths(spring.weeks) == [167h]
-  expect lengths(week_from_friday("America/Los_Angeles", "2026-11-01").days[..4]) == [24h, 24h, 25h]
-}
-
-test "a day may start at a time that the clocks skip or repeat" {
-  name = each("America/Los_Angeles", "America/Chicago")
-  expect lengths(week_from_friday(name, "2027-03-14", "02:30").days[..4])
-    == [24h, 23h + 30m, 23h + 30m]
-  expect lengths(week_from_friday(name, each("2026-11-01", "2027-11-07"), "01:30").days[..4])
-    == [24h, 24h, 25h]
-}
-
-test "the date that Samoa skipped isn't a day off" {
-  expect lengths(week_from_friday("Pacific/Apia", "2011-12-30").days) == List.filled(6, 24h)
-}
-
-test "a day that starts partway through the date that Samoa skipped starts at the jump" {
-  expect lengths(week_from_friday("Pacific/Apia", "2011-12-29", "07:00").days).last() == 17h
-  expect lengths(week_from_friday("Pacific/Apia", "2011-12-30", "07:00").days[..3]) == [7h, 24h]
 }
 
 test "dates that make no calendar are refused" {
