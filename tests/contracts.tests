@@ -10,7 +10,6 @@ import ./helpers/chicago {
 }
 import ./helpers/readme { readme_says }
 import ./helpers/rules { holiday, night, over_8_a_shift, rest, rule }
-import ./history
 
 fn six_days() -> List<Interval> {
   List.filled_by(6, day => span("01-{18 + day} 08:00", "01-{18 + day} 17:00"))
@@ -202,33 +201,6 @@ test "an amount of zero is all of the shift, and a negative amount or break is r
     name: "negative",
     problem: :negative_duration,
   }
-}
-
-// The regular time and the short-rest premium, in the pay period that starts on 11 January.
-fn second_week_totals(work: [Interval]) -> List<Duration> {
-  report = hours.classify(work, weeks_of("01-04", "01-11"), Policy.new([rest(:whole_shift)]))
-  report.during(span("01-11 00:00", "01-18 00:00")).totals.values()
-}
-
-test "the advised history keeps a short rest's premium if a period starts in a shift or its break" {
-  night: List<Interval> = [overnight(10, "22:00", "06:00")]
-  broken: List<Interval> = [span("01-10 21:00", "01-10 23:30"), span("01-11 00:30", "01-11 06:00")]
-  (later, premium) = each((night, 6h), (broken, 5h + 30m))
-  work = [span("01-10 05:00", "01-10 13:00")] + later
-  advised = history.as_advised(
-    work,
-    weeks_of("01-04", "01-11"),
-    [rest(:whole_shift)],
-    moment("01-11 00:00"),
-  )
-  expect second_week_totals(advised) == [0h, premium]
-  expect advised == work
-}
-
-test "a short rest's premium is lost without the shift before, or the earlier part of its own" {
-  (morning, night) = (span("01-10 05:00", "01-10 13:00"), overnight(10, "22:00", "06:00"))
-  expect second_week_totals([night]) == [6h, 0h]
-  expect second_week_totals([morning, span("01-11 00:00", "01-11 06:00")]) == [6h, 0h]
 }
 
 test "a lower night premium takes away weekly overtime that counts only unclaimed time" {

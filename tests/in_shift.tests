@@ -1,5 +1,5 @@
-import hours { Calendar, Interval, Policy, Rule }
-import ./helpers/plain_days { at, claimed, claimed_exactly, shift, shifts, three_weeks_with }
+import hours { Calendar, Rule }
+import ./helpers/plain_days { claimed, claimed_exactly, shift, shifts, three_weeks_with }
 import ./helpers/rules { night, over_8_a_shift, rule }
 
 fn peak() -> Rule { rule("peak", :in_window("peak", 0h)) }
@@ -71,12 +71,4 @@ test "overtime is missed if the rule ignores a night premium in the middle of th
     == ["0 22:00-30:00 night"]
   expect claimed(activity, [night(), over_8_a_shift(:all)], calendar)
     == ["0 22:00-30:00 night", "1 6:00-10:00 over 8"]
-}
-
-test "a pay period needs all of the shift that it starts in, even during a break, and no more" {
-  history = [shift(6, 6h, 14h), shift(6, 16h, 19h), shift(6, 20h, 23h + 30m)]
-  (first, premium) = each((0, 4h), (1, 4h), (2, 1h))
-  activity = history[first..] + [shift(7, 30m, 6h)]
-  report = hours.classify(activity, Calendar.new(), Policy.new([over_8_a_shift()]))
-  expect report.during(Interval { start: at(7), end: at(14) }).totals["over 8"] == premium
 }

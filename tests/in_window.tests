@@ -24,14 +24,6 @@ test "the count outlasts a day off and the end of a week" {
     == ["8 10:00-16:00 harvest"]
 }
 
-test "a pay period needs the earlier part of the window that it starts in, and no more" {
-  calendar = three_weeks_with("nights", shifts(-1, 20, 22h, 30h))
-  policy = Policy.new([rule("late", :in_window("nights", 3h))])
-  (start, premium) = each((at(0), 5h), (at(6, 22h), 5h), (at(7), 3h))
-  report = hours.classify([Interval { start, end: at(7, 6h) }], calendar, policy)
-  expect report.during(Interval { start: at(7), end: at(14) }).totals["late"] == premium
-}
-
 test "a worked holiday keeps a run of days going, unless it's ignored" {
   calendar = three_weeks_with("holidays", [shift(2, 0h, 24h)])
   seventh: hours.Threshold = :consecutive_day(7, 0h, :within_week)

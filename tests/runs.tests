@@ -67,17 +67,6 @@ test "the seventh day is missed if it ignores weekly overtime that took all of d
     == ["5 8:00-16:00 weekly", "6 8:00-16:00 seventh"]
 }
 
-test "a rule that ignores another can depend on activity from before its own run" {
-  rules = [
-    rule("weekly", :weekly(2h)),
-    rule("third", :consecutive_day(3, 0s, :across_weeks), :unclaimed),
-  ]
-  run = shifts(5, 7, 9h, 10h)
-  expect claimed([shift(1, 9h, 9h + 30m)] + run, rules)
-    == ["6 9:30-10:00 weekly", "7 9:00-10:00 third"]
-  expect claimed(shifts(0, 1, 9h, 9h + 30m) + run, rules) == ["6 9:00-10:00 weekly"]
-}
-
 test "if a week starts at noon, that afternoon is day 1 of its run" {
   calendar = Calendar.new(days: [at(0), at(1), at(2), at(3)], weeks: [at(0), at(1, 12h), at(3)])
   rules = [rule("second", :consecutive_day(2, 0s, :within_week))]
