@@ -1,6 +1,9 @@
-import hours { Calendar, Confinement, MissingSet, OutsideCalendar, Rule }
+// Rules that are confined to the inside or the outside of a set.
+
+import hours { Calendar, Confinement, MissingSet, OutsideCalendar, Rule, Weekday }
+import ./helpers/chicago { span, stretches, totals, week_with, week_with_nights }
 import ./helpers/plain_days { claimed, shift, shifts, three_weeks_with }
-import ./helpers/rules { rest, rule }
+import ./helpers/rules { night, rest, rule }
 
 fn with_nights() -> Calendar { three_weeks_with("nights", shifts(-1, 20, 22h, 30h)) }
 
@@ -25,6 +28,32 @@ test "a rule may count in one set and be confined by another" {
   holiday = Rule { ..rule("holiday", :in_window("holidays", 2h)), confined: :inside("nights") }
   expect claimed([shift(0, 20h, 50h)], [holiday], calendar)
     == ["1 2:00-6:00 holiday", "1 22:00-24:00 holiday"]
+}
+
+test "night overtime counts the afternoon" {
+  night_overtime = Rule { ..rule("night overtime", :daily(8h)), confined: :inside("nights") }
+  rules = [night_overtime, rule("over 8", :daily(8h)), night()]
+  expect stretches([span("01-04 12:00", "01-05 01:00")], week_with_nights("01-04"), rules) == [
+    "Mon 12:00-20:00 regular",
+    "Mon 20:00-22:00 over 8",
+    "Mon 22:00-00:00 night overtime",
+    "Tue 00:00-01:00 night",
+  ]
+}
+
+test "overtime starts later on long days" {
+  calendar = week_with("01-07", "long days", Weekday.all[..4], "00:00", "00:00")
+  over_8 = Rule { ..rule("over 8", :daily(8h)), confined: :outside("long days") }
+  rules = [rule("over 10", :daily(10h)), over_8]
+  work = [span("01-07 07:00", "01-07 18:00"), span("01-08 07:00", "01-08 18:00")]
+  expect totals(work, calendar, rules) == [18h, 2h, 2h]
+  expect stretches(work, calendar, rules) == [
+    "Thu 07:00-17:00 regular",
+    "Thu 17:00-18:00 over 10",
+    "Fri 07:00-15:00 regular",
+    "Fri 15:00-17:00 over 8",
+    "Fri 17:00-18:00 over 10",
+  ]
 }
 
 test "a confined rule needs its set, and days that cover the activity" {

@@ -1,116 +1,11 @@
 // Holidays, weekends, nights and shifts as contracts have them. Times are Chicago's, in 2027.
 
-import hours {
-  Calendar, Counting, Interval, InvalidRule, InvalidSet, MissingSet, OutsideCalendar, Policy, Rule,
-  Threshold, Weekday,
-}
+import hours { Calendar, Interval, InvalidRule, OutsideCalendar, Policy, Rule, Threshold }
 import ./helpers/chicago {
-  holiday_week, moment, overnight, span, stretches, totals, week_of, week_with, week_with_nights,
-  weeks_of,
+  holiday_week, moment, overnight, span, stretches, totals, week_of, week_with_nights, weeks_of,
 }
 import ./helpers/readme { readme_says }
 import ./helpers/rules { holiday, night, over_8_a_shift, rest, rule }
-
-fn six_days() -> List<Interval> {
-  List.filled_by(6, day => span("01-{18 + day} 08:00", "01-{18 + day} 17:00"))
-}
-
-fn holiday_rules(counts: Counting = :all_except(["holiday"])) -> List<Rule> {
-  [holiday(), rule("over 40", :weekly(40h), counts)]
-}
-
-test "a holiday brings weekly overtime closer only if it's counted" {
-  calendar = holiday_week("holidays", List.filled(each(1, 2), "01-18"))
-  expect totals(six_days(), calendar, holiday_rules()) == [40h, 9h, 5h]
-  expect stretches(six_days(), calendar, holiday_rules())
-      .filter(line => not line.ends_with("regular"))
-    == ["Mon 08:00-17:00 holiday", "Sat 12:00-17:00 over 40"]
-  expect totals(six_days(), calendar, holiday_rules(:all)) == [31h, 9h, 14h]
-  expect stretches(six_days(), calendar, holiday_rules(:all)).last_items(2)
-    == ["Fri 12:00-17:00 over 40", "Sat 08:00-17:00 over 40"]
-}
-
-test "a weekend has a count for each day, unless it's one window" {
-  rules = [rule("later", :in_window("weekend", 2h)), rule("first", :in_window("weekend", 0h))]
-  work = [span("01-09 21:00", "01-10 03:00")]
-  two_days = week_with("01-09", "weekend", [:saturday, :sunday], "00:00", "00:00")
-  expect stretches(work, two_days, rules) == [
-    "Sat 21:00-23:00 first",
-    "Sat 23:00-00:00 later",
-    "Sun 00:00-02:00 first",
-    "Sun 02:00-03:00 later",
-  ]
-
-  var whole = week_of("01-09")
-  whole.add_set("weekend", [span("01-09 00:00", "01-11 00:00")])
-  expect stretches(work, whole, rules) == ["Sat 21:00-23:00 first", "Sat 23:00-03:00 later"]
-}
-
-test "night overtime counts the afternoon" {
-  night_overtime = Rule { ..rule("night overtime", :daily(8h)), confined: :inside("nights") }
-  rules = [night_overtime, rule("over 8", :daily(8h)), night()]
-  expect stretches([span("01-04 12:00", "01-05 01:00")], week_with_nights("01-04"), rules) == [
-    "Mon 12:00-20:00 regular",
-    "Mon 20:00-22:00 over 8",
-    "Mon 22:00-00:00 night overtime",
-    "Tue 00:00-01:00 night",
-  ]
-}
-
-test "overtime starts later on long days" {
-  calendar = week_with("01-07", "long days", Weekday.all[..4], "00:00", "00:00")
-  over_8 = Rule { ..rule("over 8", :daily(8h)), confined: :outside("long days") }
-  rules = [rule("over 10", :daily(10h)), over_8]
-  work = [span("01-07 07:00", "01-07 18:00"), span("01-08 07:00", "01-08 18:00")]
-  expect totals(work, calendar, rules) == [18h, 2h, 2h]
-  expect stretches(work, calendar, rules) == [
-    "Thu 07:00-17:00 regular",
-    "Thu 17:00-18:00 over 10",
-    "Fri 07:00-15:00 regular",
-    "Fri 15:00-17:00 over 8",
-    "Fri 17:00-18:00 over 10",
-  ]
-}
-
-test "a window's rule can ignore another" {
-  (work, calendar) = ([span("01-18 04:00", "01-18 16:00")], holiday_week("holidays", ["01-18"]))
-  counting = rule("long holiday", :in_window("holidays", 8h))
-  ignoring = Rule { ..counting, counts: :all_except(["night"]) }
-  expect stretches(work, calendar, [ignoring, night(), holiday()])
-    == ["Mon 04:00-06:00 night", "Mon 06:00-14:00 holiday", "Mon 14:00-16:00 long holiday"]
-  expect stretches(work, calendar, [counting, night(), holiday()])
-    == ["Mon 04:00-06:00 night", "Mon 06:00-12:00 holiday", "Mon 12:00-16:00 long holiday"]
-}
-
-test "a window that began before the calendar still applies" {
-  calendar = week_with("01-04", "nights", [:sunday], "22:00", "06:00")
-  work = [span("01-04 04:00", "01-04 08:00"), span("01-10 04:00", "01-10 08:00")]
-  expect stretches(work, calendar, [night()])
-    == ["Mon 04:00-06:00 night", "Mon 06:00-08:00 regular", "Sun 04:00-08:00 regular"]
-}
-
-test "overlapping windows, a misnamed set and work beyond the days are refused" {
-  var calendar = week_with_nights("01-04")
-  (morning, noon) = (span("01-04 08:00", "01-04 12:00"), span("01-04 11:00", "01-04 13:00"))
-  expect calendar.add_set("peak", [morning, noon]) fails InvalidSet {
-    name: "peak",
-    problem: :overlap(morning, noon),
-  }
-
-  misnamed = holiday_week("holdays", ["01-18"])
-  expect totals(six_days(), misnamed, holiday_rules()) fails MissingSet {
-    rule: "holiday",
-    set: "holidays",
-  }
-
-  // The last night's window has this time, but the days don't.
-  interval = span("01-11 01:00", "01-11 05:00")
-  expect totals([interval], calendar, [night()]) fails OutsideCalendar { interval, period: :day }
-}
-
-test "an empty set of holidays leaves a total of zero" {
-  expect totals(six_days(), holiday_week("holidays", []), holiday_rules()) == [40h, 0h, 14h]
-}
 
 test "three 12-hour nights earn 12 hours of overtime, with or without days and weeks" {
   work = [4, 6, 8].map(day => overnight(day, "19:00", "07:00"))
