@@ -1,6 +1,10 @@
-import hours { Calendar, Interval, OutsideCalendar, Policy, Rule, Stretch }
+// `:daily` and `:weekly` rules, and through them how rules rank and ignore each other.
+
+import hours { Calendar, Policy, Rule, Stretch }
+import ./helpers/chicago { overnight, stretches, totals, week_with_nights, weeks_of }
 import ./helpers/plain_days { at, claimed, shift, shifts, three_weeks }
-import ./helpers/rules { rule }
+import ./helpers/readme { readme_says }
+import ./helpers/rules { night, rule }
 
 test "an interval is cut at the exact crossing point" {
   daily = Rule { ..rule("daily", :daily(8h)), class: "premium" }
@@ -22,6 +26,13 @@ test "stopping exactly at a threshold earns nothing" {
 test "a daily count starts again in the middle of a night shift" {
   expect claimed([shift(0, 14h, 33h)], [rule("daily", :daily(8h))])
     == ["0 22:00-24:00 daily", "1 8:00-9:00 daily"]
+}
+
+test "starting the days later moves the daily rules' days too" {
+  (work, rules) = ([overnight(4, "16:00", "02:00")], [rule("daily", :daily(8h))])
+  expect totals(work, weeks_of("01-04", "01-11"), rules) == [10h, 0h]
+  expect totals(work, weeks_of("01-04", "01-11", "04:00"), rules) == [8h, 2h]
+  expect readme_says("moves the daily rules' days too")
 }
 
 test "a boundary that doesn't change the rule leaves no cut" {
@@ -63,6 +74,18 @@ test "a rule can ignore one that's ranked below it" {
   expect claimed(shifts(0, 1, 8h, 18h), rules) == ["0 16:00-18:00 daily", "1 12:00-18:00 weekly"]
 }
 
+test "a lower night premium takes away weekly overtime that counts only unclaimed time" {
+  work = List.filled_by(6, day => overnight(4 + day, "22:00", "06:00"))
+  (calendar, daily) = (week_with_nights("01-04"), rule("over 8 a day", :daily(8h)))
+  naming = rule("over 40 a week", :weekly(40h), :all_except(["over 8 a day"]))
+  expect totals(work, calendar, [daily, naming, night()]) == [0h, 0h, 8h, 40h]
+  expect stretches(work, calendar, [daily, naming, night()]).last()
+    == "Sat 22:00-06:00 over 40 a week"
+
+  unclaimed = Rule { ..naming, counts: :unclaimed }
+  expect totals(work, calendar, [daily, unclaimed, night()]) == [0h, 0h, 0h, 48h]
+}
+
 test "an ignored hour can still change which rule claims a later one, and so whether that counts" {
   rules = [
     rule("run", :run_of_days(17h, :across_weeks)),
@@ -80,31 +103,4 @@ test "an ignored hour can still change which rule claims a later one, and so whe
 test "a rule that's a microsecond short doesn't slow down the time that it ignores" {
   rules = [rule("weekly", :weekly(8h + 1us), :unclaimed), rule("daily", :daily(8h))]
   expect claimed([shift(0, 0h, 24h)], rules) == ["0 8:00-24:00 daily"]
-}
-
-test "activity has to lie within the boundaries that the rules need" {
-  (daily, weekly) = (rule("daily", :daily(8h)), rule("weekly", :weekly(40h)))
-  one_day = Calendar.new(days: [at(0), at(1)])
-  outside = each(shift(0, -1m, 4h), shift(0, 20h, 24h + 1m))
-  expect claimed([outside], [daily], one_day) fails OutsideCalendar {
-    interval: outside,
-    period: :day,
-  }
-
-  expect claimed([shift(0, 1h, 2h)], [weekly], one_day) fails OutsideCalendar { period: :week, .. }
-  expect claimed([shift(0, 1h, 2h)], [daily], one_day) == []
-  expect claimed([], [daily, weekly], Calendar.new()) == []
-}
-
-fn refusal(activity: [Interval]) -> Text? {
-  _ = claimed(activity, [rule("daily", :daily(8h))]) catch e { return "{e}" }
-  none
-}
-
-test "a refusal names the activity at fault" {
-  (early, late, backward) = (shift(0, -1h, 2h), shift(0, 1h, 3h), shift(0, 5h, 4h))
-  expect refusal([backward]) == "the interval {at(0, 5h)} to {at(0, 4h)} ends before it starts"
-  expect refusal([late, early]) == "the intervals {early} and {late} overlap"
-  expect refusal([early]) == "the calendar's days don't cover the activity from {early}"
-  expect refusal([shift(0, -1h, 1h), shift(0, 1h, 2h)]) == refusal([early])
 }

@@ -1,3 +1,5 @@
+// A report's totals, and the part of it that `during` keeps.
+
 import hours { Calendar, Interval, Policy, Rule, Stretch }
 import ./helpers/plain_days { at, shift, shifts, three_weeks }
 

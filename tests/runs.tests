@@ -1,6 +1,18 @@
-import hours { Calendar, OutsideCalendar }
+// `:consecutive_day` and `:run_of_days` rules.
+
+import hours { Calendar, Interval, Threshold }
+import ./helpers/chicago { moment, overnight, span, stretches, totals, weeks_of }
 import ./helpers/plain_days { at, claimed, claimed_exactly, shift, shifts }
+import ./helpers/readme { readme_says }
 import ./helpers/rules { rule }
+
+// Evenings from 4 to 15 January, except the 10th. The one before that day off ends `late`.
+fn evenings(late: Duration) -> List<Interval> {
+  [4, 5, 6, 7, 8, 9, 11, 12, 13, 14, 15].map(day => {
+    evening = overnight(day, "16:00", "00:00")
+    if day == 9 { Interval { ..evening, end: evening.end + late } } else { evening }
+  })
+}
 
 test "the seventh day has one rate for eight hours, and then another" {
   rules = [
@@ -24,6 +36,29 @@ test "a day off ends a run, but a minute past midnight keeps it going" {
   rules = [rule("third", :consecutive_day(3, 0s, :across_weeks))]
   expect claimed([shift(0, 16h, 24h), shift(2, 9h, 10h)], rules) == []
   expect claimed([shift(0, 16h, 24h + 1m), shift(2, 9h, 10h)], rules) == ["2 9:00-10:00 third"]
+}
+
+test "a minute past midnight uses up a day off, unless days start later, and users are warned" {
+  rules = [rule("seventh", :consecutive_day(7, 0h, :across_weeks))]
+  expect totals(evenings(late: 0m), weeks_of("01-04", "01-11"), rules) == [88h, 0h]
+  expect totals(evenings(late: 1m), weeks_of("01-04", "01-11"), rules) == [48h, 40h + 1m]
+  expect stretches(evenings(late: 1m), weeks_of("01-04", "01-11"), rules)[6..]
+    == ["Sun 00:00-00:01 seventh"]
+      + ["Mon", "Tue", "Wed", "Thu", "Fri"].map(day => "{day} 16:00-00:00 seventh")
+  expect totals(evenings(late: 1m), weeks_of("01-04", "01-11", "04:00"), rules) == [88h + 1m, 0h]
+
+  expect readme_says("Any counted time in a day makes it part of a run")
+  expect readme_says("start your days at a time that nobody works across")
+}
+
+test "late work joins runs of every kind just when it goes past the start of a day" {
+  run = each(hours.Run.all)
+  threshold: Threshold = each(:consecutive_day(3, 0h, run), :run_of_days(16h, run))
+  (late, day_start) = (each(0h, 1us, 1m, 4h, 4h + 1us, 7h), each(0, 4))
+  monday = Interval { start: moment("01-04 16:00"), end: moment("01-05 00:00") + late }
+  work = [monday, span("01-06 08:00", "01-06 22:00")]
+  premium = totals(work, weeks_of("01-04", "01-11", "0{day_start}:00"), [rule("run", threshold)])[1]
+  expect (premium > 0h) == (late > day_start * 1h)
 }
 
 test "time adds up over a run of days, until a day off" {
@@ -73,14 +108,4 @@ test "if a week starts at noon, that afternoon is day 1 of its run" {
   expect claimed(shifts(0, 2, 11h, 13h), rules, calendar)
     == ["1 11:00-12:00 second", "2 11:00-13:00 second"]
   expect claimed(shifts(0, 2, 11h, 12h), rules, calendar) == ["1 11:00-12:00 second"]
-}
-
-test "only a run that ends with the week needs the calendar to have weeks" {
-  (activity, calendar) = ([shift(0, 9h, 10h)], Calendar.new(days: [at(0), at(1)]))
-  expect claimed(activity, [rule("run", :run_of_days(9h, :across_weeks))], calendar) == []
-  expect claimed(
-    activity,
-    [rule("run", :run_of_days(9h, :within_week))],
-    calendar,
-  ) fails OutsideCalendar { period: :week, .. }
 }

@@ -1,3 +1,5 @@
+// What `Calendar.add_set` keeps and refuses.
+
 import hours { Calendar, Interval, InvalidSet }
 import ./helpers/plain_days { shift }
 
@@ -6,6 +8,8 @@ fn kept(windows: [Interval]) -> List<Interval> {
   calendar.add_set("peak", windows)
   calendar.sets["peak"]
 }
+
+fn words_for(problem: hours.SetProblem) -> Text { "{InvalidSet { name: "peak", problem }}" }
 
 test "windows are put in order, and touching ones stay separate" {
   (first, second, third) = (shift(0, 8h, 10h), shift(0, 10h, 12h), shift(0, 13h, 17h))
@@ -47,8 +51,6 @@ test "different sets may overlap, but not share a name" {
 
   expect calendar.sets.values() == [[shift(0, 0h, 24h)], [shift(0, 22h, 30h)]]
 }
-
-fn words_for(problem: hours.SetProblem) -> Text { "{InvalidSet { name: "peak", problem }}" }
 
 test "a refusal names the set and its windows" {
   (early, late, backward) = (shift(0, 8h, 12h), shift(0, 11h, 13h), shift(0, 5h, 4h))

@@ -1,5 +1,9 @@
+// `:short_rest` rules.
+
 import hours { Calendar, RestPremium }
+import ./helpers/chicago { span, stretches, weeks_of }
 import ./helpers/plain_days { claimed, claimed_exactly, shift }
+import ./helpers/readme { readme_says }
 import ./helpers/rules { rest, rule }
 
 test "a short rest claims the whole shift, or just the time that should have been rest" {
@@ -42,6 +46,19 @@ test "ignored overtime doesn't shorten the rest" {
   expect claimed(activity, [daily, rest(:until_rested, :all)])
     == ["0 20:00-23:00 daily", "1 6:00-9:00 rest"]
   expect claimed(activity, [daily, rest(:until_rested, :unclaimed)]) == ["0 20:00-23:00 daily"]
+}
+
+test "ignoring overtime misses the short rest after a long day, and users are warned" {
+  work = [span("01-04 08:00", "01-04 23:00"), span("01-05 05:00", "01-05 13:00")]
+  daily = rule("daily", :daily(8h))
+  long_day: List<Text> = ["Mon 08:00-16:00 regular", "Mon 16:00-23:00 daily"]
+  expect stretches(work, weeks_of("01-04", "01-11"), [rest(:until_rested), daily])
+    == long_day + ["Tue 05:00-09:00 rest", "Tue 09:00-13:00 regular"]
+
+  ignoring = rest(:until_rested, each(:unclaimed, :all_except(["daily"])))
+  expect stretches(work, weeks_of("01-04", "01-11"), [ignoring, daily])
+    == long_day + ["Tue 05:00-13:00 regular"]
+  expect readme_says("A short-rest rule that ignores overtime misses the rest after a long day")
 }
 
 test "ignored time in the middle of a shift isn't a short rest" {
