@@ -60,3 +60,13 @@ test "a break has to be shorter than the minimum rest, and not negative" {
   expect problem_with([Rule { ..daily(), threshold: :short_rest(1h, -1m, :whole_shift) }])
     == `the rule "daily" has a negative duration`
 }
+
+test "the highest rule at fault is named, for a mistake in a name before one in its threshold" {
+  (negative, misspelled) =
+    (Rule { ..daily(), threshold: :daily(-8h) }, weekly(:all_except(["dayly"])))
+  expect problem_with([negative, misspelled]) == `the rule "daily" has a negative duration`
+
+  unknown = `the rule "weekly" ignores "dayly", which isn't the name of a rule`
+  expect problem_with([misspelled, negative]) == unknown
+  expect problem_with([daily(), Rule { ..misspelled, threshold: :weekly(-40h) }]) == unknown
+}

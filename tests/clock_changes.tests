@@ -8,7 +8,7 @@ import zone { LocalTime, Offset, Zone }
 import ./helpers/chicago {
   chicago, span, stretches, totals, week_of, week_with, week_with_nights, weeks_of,
 }
-import ./helpers/rules { night, over_8_a_shift }
+import ./helpers/rules { night, over_8_a_shift, rest, rule }
 import ./helpers/shown { around, lengths, on_dates }
 import ./helpers/zones { date, time_of_day, zone_named }
 
@@ -229,4 +229,23 @@ test "a shift's count runs on across a clock change" {
   expect stretches([span("11-06 22:00", "11-07 06:00")], calendar, [over_8_a_shift()])
     == ["Sat 22:00-05:00 regular", "Sun 05:00-06:00 over 8"]
   expect totals([span("03-13 22:00", "03-14 07:00")], calendar, [over_8_a_shift()]) == [8h, 0h]
+}
+
+test "a day or a week that a clock change lengthens can pass 24 or 168 hours" {
+  rules = [rule("over", each(:daily(24h), :weekly(168h)))]
+  fall = [span("11-01 00:00", "11-08 00:00")]
+  expect totals(fall, week_of("11-01"), rules) == [168h, 1h]
+  expect stretches(fall, week_of("11-01"), rules)
+    == ["Mon 00:00-23:00 regular", "Sun 23:00-00:00 over"]
+  expect totals([span("03-08 00:00", "03-15 00:00")], week_of("03-08"), rules) == [167h, 0h]
+}
+
+test "a rest is the time that really passed, whatever the clocks show" {
+  rules = [rest(:until_rested)]
+  spring = [span("03-13 14:00", "03-13 22:00"), span("03-14 08:00", "03-14 16:00")]
+  expect stretches(spring, week_of("03-13"), rules)
+    == ["Sat 14:00-22:00 regular", "Sun 08:00-09:00 rest", "Sun 09:00-16:00 regular"]
+
+  fall = [span("11-06 15:00", "11-06 23:00"), span("11-07 08:00", "11-07 16:00")]
+  expect totals(fall, week_of("11-06"), rules) == [16h, 0h]
 }

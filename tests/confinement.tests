@@ -1,7 +1,7 @@
 // Rules that are confined to the inside or the outside of a set.
 
 import hours { Calendar, Confinement, MissingSet, OutsideCalendar, Rule, Weekday }
-import ./helpers/chicago { span, stretches, totals, week_with, week_with_nights }
+import ./helpers/chicago { span, stretches, totals, week_of, week_with, week_with_nights }
 import ./helpers/plain_days { claimed, shift, shifts, three_weeks_with }
 import ./helpers/rules { night, rest, rule }
 
@@ -54,6 +54,14 @@ test "overtime starts later on long days" {
     "Fri 15:00-17:00 over 8",
     "Fri 17:00-18:00 over 10",
   ]
+}
+
+test "all time is outside a set with no windows" {
+  var calendar = week_of("01-04")
+  calendar.add_set("empty", [])
+  (work, daily) = ([span("01-04 08:00", "01-04 18:00")], rule("daily", :daily(8h)))
+  expect totals(work, calendar, [Rule { ..daily, confined: :outside("empty") }]) == [8h, 2h]
+  expect totals(work, calendar, [Rule { ..daily, confined: :inside("empty") }]) == [10h, 0h]
 }
 
 test "a confined rule needs its set, and days that cover the activity" {

@@ -1,7 +1,8 @@
 // Which activity is refused: what's backward, overlapping or outside the days and weeks that the
 // rules need.
 
-import hours { Calendar, Interval, OutsideCalendar, Period, Policy, Threshold }
+import hours { ActivityError, Calendar, Interval, OutsideCalendar, Period, Policy, Threshold }
+import ./helpers/chicago { span, stretches, totals, week_of, weeks_of }
 import ./helpers/plain_days { at, claimed, shift }
 import ./helpers/rules { rest, rule }
 
@@ -69,6 +70,27 @@ test "only a run that ends with the week needs the calendar to have weeks" {
     [rule("run", :run_of_days(9h, :within_week))],
     calendar,
   ) fails OutsideCalendar { period: :week, .. }
+}
+
+test "if days start at 06:00, a calendar covers from 06:00 to 06:00" {
+  (calendar, rules) = (weeks_of("01-04", "01-04", "06:00"), [rule("daily", :daily(8h))])
+  interval = span("01-04 05:00", "01-04 13:00")
+  expect totals([interval], calendar, rules) fails OutsideCalendar { interval, period: :day }
+  expect stretches([span("01-10 20:00", "01-11 06:00")], calendar, rules)
+    == ["Sun 20:00-04:00 regular", "Mon 04:00-06:00 daily"]
+}
+
+test "a backward interval is named first, days before weeks, and the earliest work outside them" {
+  (calendar, rules) = (week_of("01-04"), [rule("weekly", :weekly(40h)), rule("daily", :daily(8h))])
+  (monday, tuesday) = (span("01-11 08:00", "01-11 16:00"), span("01-12 08:00", "01-12 16:00"))
+  expect totals([tuesday, monday], calendar, rules) fails OutsideCalendar {
+    interval: monday,
+    period: :day,
+  }
+
+  backward = span("01-05 16:00", "01-05 08:00")
+  work = [tuesday, monday, tuesday, monday, backward]
+  expect totals(work, calendar, rules) fails ActivityError.backward(backward)
 }
 
 test "a refusal names the activity at fault" {

@@ -1,7 +1,9 @@
 // A report's totals, and the part of it that `during` keeps.
 
 import hours { Calendar, Interval, Policy, Rule, Stretch }
+import ./helpers/chicago { span, week_of }
 import ./helpers/plain_days { at, shift, shifts, three_weeks }
+import ./helpers/rules { rule }
 
 fn overtime_policy() -> Policy {
   Policy.new([
@@ -15,6 +17,22 @@ test "rules with the same class share a total, and an unused class has zero" {
   report = hours.classify(shifts(0, 5, 8h, 17h), three_weeks(), overtime_policy())
   expect report.totals.keys() == ["regular", "double", "overtime"]
   expect report.totals.values() == [40h, 0s, 14h]
+}
+
+test "a rule with the base class has stretches of its own, but shares that total" {
+  var calendar = week_of("01-04")
+  calendar.add_set("training", [span("01-04 15:00", "01-04 17:00")])
+  training = Rule { ..rule("training", :in_window("training", 0h)), class: "regular" }
+  policy = Policy.new([training, rule("daily", :daily(8h))])
+  report = hours.classify([span("01-04 08:00", "01-04 19:00")], calendar, policy)
+  expect report.stretches.map(stretch => Interval { start: stretch.start, end: stretch.end }) == [
+    span("01-04 08:00", "01-04 15:00"),
+    span("01-04 15:00", "01-04 17:00"),
+    span("01-04 17:00", "01-04 19:00"),
+  ]
+
+  expect report.stretches.map(stretch => stretch.rule) == [none, "training", "daily"]
+  expect report.totals.keys() == ["regular", "daily"] and report.totals.values() == [9h, 2h]
 }
 
 test "no activity gives no stretches" {

@@ -67,6 +67,19 @@ test "time adds up over a run of days, until a day off" {
     == ["7 12:00-16:00 run", "8 8:00-16:00 run"]
 }
 
+test "the time in a run starts again with the week only if the rule says so" {
+  work = List.filled_by(6, index => {
+    day = "01-{(8 + index).zero_pad(2)}"
+    span("{day} 08:00", "{day} 16:00")
+  })
+
+  (calendar, within) = (weeks_of("01-08", "01-13"), rule("run", :run_of_days(20h, :within_week)))
+  expect totals(work, calendar, [within]) == [40h, 8h]
+  expect stretches(work, calendar, [within]).filter(line => not line.ends_with("regular"))
+    == ["Sun 12:00-16:00 run", "Wed 12:00-16:00 run"]
+  expect totals(work, calendar, [rule("run", :run_of_days(20h, :across_weeks))]) == [20h, 28h]
+}
+
 test "a run's thresholds are crossed to the microsecond" {
   activity = [shift(0, 8h, 16h + 3us), shift(1, 8h + 5us, 16h)]
   expect claimed_exactly(activity, :run_of_days(10h + 7us, :across_weeks))
