@@ -13,8 +13,10 @@ import ./src/crossings
 import ./src/intervals
 import ./src/local_calendar
 import ./src/local_windows
+import ./src/needs
 import ./src/policy as policies
 import ./src/report
+import ./src/rule as rules
 import ./src/stretches
 import ./src/windows
 
@@ -30,15 +32,15 @@ pub type InvalidSet = windows.InvalidSet
 pub type SetProblem = windows.SetProblem
 
 pub type Policy = policies.Policy
-pub type Rule = policies.Rule
-pub type Threshold = policies.Threshold
-pub type Run = policies.Run
-pub type RestPremium = policies.RestPremium
-pub type Counting = policies.Counting
-pub type Confinement = policies.Confinement
+pub type Rule = rules.Rule
+pub type Threshold = rules.Threshold
+pub type Run = rules.Run
+pub type RestPremium = rules.RestPremium
+pub type Counting = rules.Counting
+pub type Confinement = rules.Confinement
 pub type InvalidRule = policies.InvalidRule
 pub type RuleProblem = policies.RuleProblem
-pub type MissingSet = policies.MissingSet
+pub type MissingSet = needs.MissingSet
 
 pub type Report = report.Report
 pub type Stretch = stretches.Stretch
@@ -97,12 +99,10 @@ pub fn classify(activity: [Interval], calendar: Calendar, policy: Policy) -> Rep
 
   // It refuses only a missing set, and activity that's backward, overlapping or outside the
   // calendar.
-  spec has_every_set = policies.have_their_sets(policy.rules, calendar)
+  spec has_every_set = needs.have_their_sets(policy.rules, calendar)
   claim succeeds
     == (intervals.is_well_formed(activity) and has_every_set and every period: Period {
-      if policies.is_needed(policy.rules, period) {
-        calendars.is_covered(calendar, period, activity)
-      }
+      if needs.is_needed(policy.rules, period) { calendars.is_covered(calendar, period, activity) }
     })
 
   claim (fails ActivityError) == not intervals.is_well_formed(activity)
@@ -116,11 +116,11 @@ pub fn classify(activity: [Interval], calendar: Calendar, policy: Policy) -> Rep
   claim if fails ActivityError.overlap(first, second) { intervals.clash(activity, first, second) }
   claim if fails MissingSet { rule: name, set } {
     not calendar.sets.has(set)
-      and any rule in policy.rules { rule.name == name and policies.names_set(rule, set) }
+      and any rule in policy.rules { rule.name == name and rules.names_set(rule, set) }
   }
 
   claim if fails OutsideCalendar { interval, period } {
-    policies.is_needed(policy.rules, period)
+    needs.is_needed(policy.rules, period)
       and not calendars.is_covered(calendar, period, [interval])
       and every moment: Moment {
         if interval.start <= moment < interval.end { intervals.is_active(activity, moment) }
@@ -130,7 +130,7 @@ pub fn classify(activity: [Interval], calendar: Calendar, policy: Policy) -> Rep
   claim terminates
 
   joined = intervals.join_touching(activity)
-  policies.check_sets(policy.rules, calendar)
+  needs.check_sets(policy.rules, calendar)
   if policy.needs(:day) { calendars.check_coverage(calendar, :day, joined) }
   if policy.needs(:week) { calendars.check_coverage(calendar, :week, joined) }
   report.add_up(stretches.cut(joined, calendar, policy), policy.classes())

@@ -4,7 +4,9 @@
 import ./calendar { Calendar, Position }
 import ./intervals { is_active }
 import ./meter { Meter, gap_keeps_step, reading_holds, record_keeps_step }
-import ./policy { Policy, Rule, is_barred, is_in_range, is_told_to_ignore, sees_no_edge }
+import ./policy { Policy, is_in_range }
+import ./rule { Rule, is_told_to_ignore }
+import ./rule_windows { is_barred, sees_no_edge }
 import ./stretches { Stretch, are_in_order }
 import ./timeline { Timeline, goes_to, shift_progress_is_bounded }
 

@@ -6,7 +6,9 @@
 part proofs/meter
 
 import ./calendar { Calendar, Position }
-import ./policy { RestPremium, Rule, Run, is_in_range, is_told_to_ignore }
+import ./policy { is_in_range }
+import ./rule { RestPremium, Rule, Run, is_told_to_ignore }
+import ./rule_windows { is_allowed }
 import ./timeline {
   Timeline, carries_over, progress_after_step, rest_over_activity, run_lasts, start_of_time,
 }
@@ -55,7 +57,7 @@ internal inline fn Meter.reading(self, calendar: Calendar, at: Position) -> Read
 }
 
 internal fn Meter.can_claim(self, calendar: Calendar, at: Position) -> Bool {
-  @reading(calendar, at).is_reached() and @rule.is_allowed(calendar, at.now)
+  @reading(calendar, at).is_reached() and is_allowed(@rule, calendar, at.now)
 }
 
 // Takes in a stretch of activity from `at` to `end`, which crosses no boundary, and no edge of the

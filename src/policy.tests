@@ -1,26 +1,8 @@
-fn weekly(counts: Counting) -> Rule {
-  Rule { name: "weekly", class: "overtime", threshold: :weekly(after: 40h), counts }
-}
-
-fn daily() -> Rule {
-  Rule { name: "daily", class: "overtime", threshold: :daily(after: 8h), counts: :all }
-}
+import ./sample_rules { daily, weekly }
 
 fn problem_with(rules: [Rule]) -> Text? {
   _ = Policy.new(rules) catch e { return "{e}" }
   none
-}
-
-test "a rule counts another's time only if it's told to" {
-  expect weekly(:all).counts_time_of("daily")
-  expect not weekly(:unclaimed).counts_time_of("daily")
-  expect not weekly(:all_except(["daily"])).counts_time_of("daily")
-  expect weekly(:all_except(["daily"])).counts_time_of("sunday")
-}
-
-test "a rule always counts unclaimed time and its own" {
-  expect weekly(:unclaimed).counts_time_of(none)
-  expect weekly(:unclaimed).counts_time_of("weekly")
 }
 
 test "rules may share a class, and ignore a rule of any rank" {

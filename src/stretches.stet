@@ -8,6 +8,7 @@ import ./crossings {
 import ./intervals { Interval, are_apart, is_active, total_micros }
 import ./meter { Meter }
 import ./policy { Policy }
+import ./rule_windows { next_edge }
 
 // Unbroken activity with one class. `rule` names the rule that claimed it, if any did.
 pub data Stretch { start: Moment, end: Moment, class: Text, rule: Text? }
@@ -119,7 +120,7 @@ fn next_stretch(
   }
 
   for meter in meters {
-    stretch.end = meter.rule.next_edge(calendar, at.now, stretch.end)
+    stretch.end = next_edge(meter.rule, calendar, at.now, stretch.end)
     match meter.reading(calendar, at) {
       // A rule that ignores this stretch stays just as short, so stopping for it would crawl.
       :short_by(left) => if meter.rule.counts_time_of(stretch.rule) {

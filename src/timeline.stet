@@ -7,7 +7,10 @@
 part proofs/timeline, proofs/rests, proofs/shifts
 
 import ./calendar { Calendar, Position }
-import ./policy { Rule, Run, Threshold, depends_on, is_in_range, is_told_to_ignore, sees_no_edge }
+import ./needs { depends_on }
+import ./policy { is_in_range }
+import ./rule { Rule, Run, Threshold, is_told_to_ignore }
+import ./rule_windows { sees_no_edge }
 import ./stretches { Stretch }
 
 // The stretches, as one rule sees them.
