@@ -3,6 +3,23 @@
 import ./calendar { Calendar, Period }
 import ./rule { Rule, Threshold, names_set }
 
+// Whether the rule needs the calendar to have boundaries for this period. A set is only known to be
+// complete for the calendar's days, so a rule that names one needs those.
+internal fn needs_period(rule: Rule, period: Period) -> Bool {
+  var names_a_set = false
+  rule.visit_sets(_ => { names_a_set = true })
+  counts_by(rule.threshold, period) or (period == :day and names_a_set)
+}
+
+fn counts_by(threshold: Threshold, period: Period) -> Bool {
+  match threshold {
+    :daily(_) => period == :day
+    :weekly(_) => period == :week
+    :run_of_days(_, run) | :consecutive_day(_, _, run) => period == :day or run == :within_week
+    :short_rest(_, _, _) | :in_window(_, _) | :in_shift(_, _) => false
+  }
+}
+
 pub spec fn is_needed(rules: [Rule], period: Period) -> Bool {
   any rule in rules {
     depends_on(rule.threshold, period)
@@ -34,13 +51,9 @@ pub fn check_sets(rules: [Rule], calendar: Calendar) fails MissingSet {
   }
 
   for rule in rules {
-    if rule.threshold is :in_window(set, _) and not calendar.sets.has(set) {
-      fail MissingSet { rule: rule.name, set }
-    }
-
-    if rule.confined is :inside(set) | :outside(set) and not calendar.sets.has(set) {
-      fail MissingSet { rule: rule.name, set }
-    }
+    rule.visit_sets(set => {
+      if not calendar.sets.has(set) { fail MissingSet { rule: rule.name, set } }
+    })
   }
 }
 

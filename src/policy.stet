@@ -1,7 +1,7 @@
 // Rules in order of rank, and the checks that make them a policy.
 
 import ./calendar { Period }
-import ./needs { is_needed }
+import ./needs { is_needed, needs_period }
 import ./rule { Rule, Threshold }
 
 pub type Policy { pub readonly rules: List<Rule>, pub readonly base_class: Text }
@@ -114,16 +114,9 @@ pub fn Policy.classes(self) -> List<Text> {
   classes
 }
 
-// Whether some rule needs the calendar to have boundaries for this period. A set is only known to
-// be complete for the calendar's days, so a rule that names one needs those.
+// Whether some rule needs the calendar to have boundaries for this period.
 pub fn Policy.needs(self, period: Period) -> Bool {
   claim result == is_needed(@rules, period)
 
-  if period == :day and @rules.any(rule => rule.confined is not none) { return true }
-  @rules.any(rule => match rule.threshold {
-    :daily(_) | :in_window(_, _) => period == :day
-    :weekly(_) => period == :week
-    :run_of_days(_, run) | :consecutive_day(_, _, run) => period == :day or run == :within_week
-    :short_rest(_, _, _) | :in_shift(_, _) => false
-  })
+  @rules.any(rule => needs_period(rule, period))
 }

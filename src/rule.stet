@@ -1,4 +1,4 @@
-// A rule as a user writes it, and which time it counts.
+// A rule as a user writes it, which time it counts, and which sets it names.
 
 // What has to happen before a rule can claim time. Only the time that the rule counts goes toward
 // it.
@@ -65,6 +65,13 @@ pub spec fn is_told_to_ignore(rule: Rule, claimant: Text?) -> Bool {
   claimant is some(other)
     and other != rule.name
     and (rule.counts is :unclaimed or (rule.counts is :all_except(names) and names.has(other)))
+}
+
+// Calls `visit` with the set of the rule's threshold, and then with that of its confinement.
+// Returning them, even in an array, makes `classify` several percent slower.
+internal inline fn Rule.visit_sets<E>(self, visit: fn(Text) fails E) fails E {
+  if @threshold is :in_window(set, _) { visit(set) }
+  if @confined is :inside(set) | :outside(set) { visit(set) }
 }
 
 pub spec fn names_set(rule: Rule, set: Text) -> Bool {

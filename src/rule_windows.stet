@@ -26,8 +26,7 @@ internal fn next_edge(rule: Rule, calendar: Calendar, now: Moment, limit: Moment
   claim now < result <= limit and sees_no_edge(rule, calendar, now, result)
 
   var edge = limit
-  if rule.threshold is :in_window(set, _) { edge = calendar.next_edge(set, now, edge) }
-  if rule.confined is :inside(set) | :outside(set) { edge = calendar.next_edge(set, now, edge) }
+  rule.visit_sets(set => { edge = calendar.next_edge(set, now, edge) })
   edge
 }
 
