@@ -12,6 +12,7 @@ import ./src/calendar as calendars
 import ./src/crossings
 import ./src/intervals
 import ./src/local_calendar
+import ./src/local_time
 import ./src/local_windows
 import ./src/needs
 import ./src/policy as policies
@@ -26,7 +27,7 @@ pub type ActivityError = intervals.ActivityError
 pub type Calendar = calendars.Calendar
 pub type Period = calendars.Period
 pub type OutsideCalendar = calendars.OutsideCalendar
-pub type Weekday = local_calendar.Weekday
+pub type Weekday = local_time.Weekday
 pub type DatesError = local_calendar.DatesError
 pub type InvalidSet = windows.InvalidSet
 pub type SetProblem = windows.SetProblem

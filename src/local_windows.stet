@@ -1,22 +1,14 @@
 // Windows by the clocks of a time zone.
 
 import time { Date, TimeOfDay }
-import zone { LocalTime, Zone }
+import zone { Zone }
 import ./calendar { Calendar }
 import ./intervals { Interval }
-import ./local_calendar { Weekday, moment_of }
+import ./local_time { Day, Weekday, largest_offset, moment_on, weekday_of }
 import ./windows { are_in_order }
 
-// A date's day number. It has room for any Moment's, since a window may start or end on a date that
-// a Date can't hold.
-type Day = Int where -(1 << 23) <= it <= 1 << 23
-
-const earliest_date = Date { year: 0, month: 1, day: 1 }
-const latest_date = Date { year: 9999, month: 12, day: 31 }
-
-// How far a window can reach from its date in UTC. It ends within two days on the zone's clocks,
-// and a Zone's offset is under eight.
-const reach_in_days = 10
+// How far a window can reach from its date in UTC. It ends within two days on the zone's clocks.
+const reach_in_days = 2 + largest_offset.micros().ceil_div(24h.micros())
 
 pub fn on_dates(time_zone: Zone, dates: [Date], starts_at: TimeOfDay) -> List<Interval> {
   without_overlaps(dates.map(date => window_on(time_zone, date.day_number(), starts_at, starts_at)))
@@ -40,8 +32,8 @@ pub fn on_weekdays(
   without_overlaps(nearby).filter(window => first < window.end and window.start < last)
 }
 
-// A clock change can leave a window with no time. Clocks that go back to a time that they've jumped
-// over can also push its end past the start of the next, though no real zone's do.
+// A clock change can leave a window with no time. In a made-up zone it can also push a window's end
+// past the start of the next, as `moment_of` explains.
 fn without_overlaps(windows: [Interval]) -> List<Interval> {
   claim are_in_order(result)
 
@@ -65,14 +57,4 @@ fn window_on(time_zone: Zone, day: Day, start: TimeOfDay, end: TimeOfDay) -> Int
   Interval { start: moment_on(time_zone, day, start), end: moment_on(time_zone, last_day, end) }
 }
 
-// Before the earliest Date and after the latest, the clocks don't change.
-fn moment_on(time_zone: Zone, day: Int, time_of_day: TimeOfDay) -> Moment {
-  nearest = day.clamp(earliest_date.day_number(), latest_date.day_number())
-  local = LocalTime { date: Date.from_day_number(nearest), time: time_of_day }
-  moment_of(time_zone, local) + (day - nearest) * 24h
-}
-
 fn day_in_utc(moment: Moment) -> Day { moment.micros().floor_div(24h.micros()) }
-
-// Day 0, which is 1 January 1970, was a Thursday.
-fn weekday_of(day: Day) -> Weekday { Weekday.all[(day + Int(Weekday.thursday)).floor_mod(7)] }
