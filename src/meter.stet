@@ -16,17 +16,28 @@ import ./timeline {
 // The day and the week that the latest counted time was in, and when it ended.
 data LatestCounted { day: Size, week: Size, end: Moment }
 
+// A rest gap is a gap in the activity that's longer than a short-rest rule's longest break. Only
+// idle time makes one, whereas ignored time can also end the shift of an `:in_shift` rule.
+data ShortRest {
+  // If the latest counted time followed a short rest, when that rest began.
+  began: Moment? = none,
+  // Whether there's been a rest gap since the latest counted time.
+  has_rest_gap: Bool = false,
+}
+
 internal type Meter {
+  // For every kind of rule.
   pub readonly rule: Rule,
   latest: LatestCounted? = none,
-  // The time that had been counted toward the threshold when that ended.
+
+  // For every kind but `:short_rest`: the time that had gone toward the threshold at `latest.end`.
   time: Duration = 0s,
-  // The first day of the run that it was in.
+
+  // Only for `:consecutive_day`: the first day of the run that `latest` was in.
   run_began: Size = 0,
-  // If its shift followed a short rest, when that rest began.
-  short_rest_began: Moment? = none,
-  // Whether a gap in the activity has ended that shift since.
-  has_shift_ended: Bool = false,
+
+  // Only for `:short_rest`.
+  short_rest: ShortRest = ShortRest {},
 }
   claim @time >= 0s
 
@@ -78,22 +89,22 @@ internal fn Meter.record(
   if not @rule.counts_time_of(claimant) { return }
   match @rule.threshold {
     :consecutive_day(_, _, run) => @run_began = @first_day_of_run(run, at)
-    :short_rest(minimum, _, _) => @short_rest_began = @start_of_short_rest(minimum, at.now)
+    :short_rest(minimum, _, _) => @short_rest.began = @start_of_short_rest(minimum, at.now)
     :daily(_) | :weekly(_) | :run_of_days(_, _) | :in_window(_, _) | :in_shift(_, _) => {}
   }
 
   @time = @time_counted(calendar, at) + (end - at.now)
   @latest = LatestCounted { day: at.day, week: at.week, end }
-  @has_shift_ended = false
+  @short_rest.has_rest_gap = false
 }
 
 // Takes in a gap between two intervals, for a short-rest rule. Ignored time isn't one, or it could
-// turn unbroken activity into two shifts with a short rest between them.
+// put a short rest in the middle of unbroken activity.
 internal fn Meter.record_gap(edit self, gap: Duration) {
   claim @has_recorded_gap(old self, gap)
 
   if @rule.threshold is :short_rest(_, longest_break, _) and gap > longest_break {
-    @has_shift_ended = true
+    @short_rest.has_rest_gap = true
   }
 }
 
@@ -136,11 +147,11 @@ fn Meter.rest_reading(self, minimum: Duration, applies: RestPremium, now: Moment
   }
 }
 
-// If activity at `now` is in a shift that followed a short rest, returns when that rest began.
+// If activity at `now` follows a short rest, with no full rest since, returns when it began.
 fn Meter.start_of_short_rest(self, minimum: Duration, now: Moment) -> Moment? {
   latest = try @latest
   if now - latest.end >= minimum { return none }
-  if @has_shift_ended { latest.end } else { @short_rest_began }
+  if @short_rest.has_rest_gap { latest.end } else { @short_rest.began }
 }
 
 internal spec fn Meter.has_recorded(
@@ -154,9 +165,9 @@ internal spec fn Meter.has_recorded(
   if is_told_to_ignore(was.rule, claimant) { return self == was }
   @rule == was.rule
     and @latest?.end == end
-    and not @has_shift_ended
+    and not @short_rest.has_rest_gap
     and (if @rule.threshold is :short_rest(minimum, _, _) {
-      @short_rest_began == was.start_of_short_rest(minimum, at.now)
+      @short_rest.began == was.start_of_short_rest(minimum, at.now)
     })
     and @has_added_time(was, calendar, at, end)
 }
@@ -182,8 +193,9 @@ spec fn Meter.has_added_time(
   }
 }
 
-// A gap can end a shift, and changes nothing else.
+// A gap can be a rest gap, and changes nothing else.
 internal spec fn Meter.has_recorded_gap(self, was: Meter, gap: Duration) -> Bool {
-  ends_shift = was.rule.threshold is :short_rest(_, longest_break, _) and gap > longest_break
-  self == Meter { ..was, has_shift_ended: was.has_shift_ended or ends_shift }
+  is_rest_gap = was.rule.threshold is :short_rest(_, longest_break, _) and gap > longest_break
+  has_rest_gap = was.short_rest.has_rest_gap or is_rest_gap
+  self == Meter { ..was, short_rest: ShortRest { ..was.short_rest, has_rest_gap } }
 }

@@ -51,7 +51,8 @@ spec fn Timeline.count_start(self, at: Position) -> Int {
   }
 }
 
-// Goes back from `time` until nothing has been counted for more than the longest break.
+// Where an `:in_shift` rule's shift starts. It goes back from `time` until nothing has been counted
+// for more than the longest break.
 spec fn Timeline.shift_start(self, longest_break: Int, time: Int) -> Int {
   claim result <= time
   decreases time - start_of_time
@@ -77,14 +78,13 @@ spec fn Timeline.run_limit(self, run: Run, at: Position) -> Int {
   if run == :within_week { @week_start(at.week) } else { start_of_time }
 }
 
-// There was counted time up to `began`. Since then a shift has ended, but there's been no full
-// rest.
+// There was counted time up to `began`. Since then there's been a rest gap, but no full rest.
 spec fn Timeline.follows_short_rest(self, began: Int, now: Int) -> Bool {
-  @counts(began - 1) and @ends_shift(began, now) and not @has_full_rest(began, now)
+  @counts(began - 1) and @has_rest_gap(began, now) and not @has_full_rest(began, now)
 }
 
-// Whether the span has a gap in the activity that's longer than the longest break.
-internal spec fn Timeline.ends_shift(self, from: Int, to: Int) -> Bool {
+// Whether the span has a gap in the activity that's longer than a short-rest rule's longest break.
+internal spec fn Timeline.has_rest_gap(self, from: Int, to: Int) -> Bool {
   :short_rest(_, longest_break, _) = @rule.threshold else return false
   length = longest_break.micros() + 1
   any start in from..=to - length { @is_idle(start, start + length) }

@@ -31,8 +31,8 @@ spec fn Meter.shows_rest(self, timeline: Timeline, now: Moment) -> Bool {
   latest.end <= now
     and timeline.counts(stopped - 1)
     and timeline.counts_none(stopped, now.micros())
-    and @has_shift_ended == timeline.ends_shift(stopped, now.micros())
-    and timeline.is_latest_short_rest(@short_rest_began, stopped)
+    and @short_rest.has_rest_gap == timeline.has_rest_gap(stopped, now.micros())
+    and timeline.is_latest_short_rest(@short_rest.began, stopped)
 }
 
 proof fn meter_finds_short_rest(meter: Meter, timeline: Timeline, now: Moment) {
