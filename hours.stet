@@ -9,13 +9,14 @@ must only panic explicitly
 import time { Date, TimeOfDay }
 import zone { Zone }
 import ./src/calendar as calendars
-import ./src/crossings
 import ./src/intervals
 import ./src/local_calendar
 import ./src/local_time
 import ./src/local_windows
 import ./src/needs
 import ./src/policy as policies
+import ./src/promises/obedience
+import ./src/proofs/consequences
 import ./src/report
 import ./src/rule as rules
 import ./src/stretches
@@ -73,25 +74,25 @@ pub fn classify(activity: [Interval], calendar: Calendar, policy: Policy) -> Rep
   // Every rule takes over exactly at its threshold, unless a higher rule has the time or its
   // confinement bars it, and what it's told to ignore doesn't go toward that threshold.
   claim if succeeds {
-    crossings.obey_rules(result.stretches, calendar, policy.rules)
+    obedience.obey_rules(result.stretches, calendar, policy.rules)
   }
 
   // No rule gets time outside its threshold's windows, or where its confinement bars it.
   claim if succeeds {
     every rule in policy.rules {
-      crossings.keeps_to_its_windows(result.stretches, calendar, rule)
+      obedience.keeps_to_its_windows(result.stretches, calendar, rule)
     }
   } by {
-    crossings.obeyed_rules_keep_to_windows(result.stretches, calendar, policy.rules)
+    consequences.obeyed_rules_keep_to_windows(result.stretches, calendar, policy.rules)
   }
 
   // A shift rule gets nothing until its amount has passed since a gap that's longer than its
   // longest break. If it counts everything and isn't confined, unbroken activity beyond its amount
   // goes to it or to a rule above it.
   claim if succeeds {
-    crossings.keep_to_their_shifts(result.stretches, calendar, policy.rules)
+    obedience.keep_to_their_shifts(result.stretches, calendar, policy.rules)
   } by {
-    crossings.obeyed_rules_keep_to_shifts(result.stretches, calendar, policy.rules)
+    consequences.obeyed_rules_keep_to_shifts(result.stretches, calendar, policy.rules)
   }
 
   claim if succeeds {

@@ -1,12 +1,12 @@
 // Rules that compare two calls. This file is only here for its proofs.
 
 import ./hours { Calendar, Interval, Policy, Report, Rule, classify }
-import ./src/crossings { goes_to_rank_or_above }
 import ./src/independence {
   agree_on_named_sets, agree_where_needed, ignores_same_time, labels_decide_stretches,
   leaves_out_ignored, rule_keeps_its_time, rules_leave_no_choice, shift_keeps_its_time,
 }
 import ./src/intervals { is_active, is_well_formed, join_touching, joined_form_is_unique }
+import ./src/promises/obedience { goes_to_rank_or_above }
 import ./src/report { micros_within, periods_add_up }
 import ./src/timeline { goes_to }
 

@@ -1,10 +1,10 @@
 // What a rule's time doesn't depend on. None of this is compiled.
 
 import ./calendar { Calendar }
-import ./crossings { goes_to_rank_or_above, is_obeyed, obey_rules, ranks_at_least }
 import ./intervals { Interval, is_active }
 import ./needs { is_needed }
 import ./policy { Policy, is_in_range }
+import ./promises/obedience { goes_to_rank_or_above, is_obeyed, obey_rules, ranks_at_least }
 import ./rule { Rule, is_told_to_ignore, names_set }
 import ./stretches { Stretch, are_in_order, has_class_of_rule, have_no_needless_cut, is_classified }
 import ./timeline { Timeline, goes_to, only_counted_time_matters, start_of_time }

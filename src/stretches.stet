@@ -1,13 +1,14 @@
 // Cuts activity into stretches, by jumping from each point where the rate could change to the next.
 
 import ./calendar { Calendar, Position }
-import ./crossings {
-  adds_label, is_on_track, obey_rules, starts_on_track, gap_stays_on_track, ends_in_obedience,
-  stays_on_track, suits,
-}
 import ./intervals { Interval, are_apart, is_active, total_micros }
 import ./meter { Meter }
 import ./policy { Policy }
+import ./promises/obedience { obey_rules }
+import ./proofs/cutting {
+  adds_label, ends_in_obedience, gap_stays_on_track, is_on_track, starts_on_track, stays_on_track,
+  suits,
+}
 import ./rule_windows { next_edge }
 
 // Unbroken activity with one class. `rule` names the rule that claimed it, if any did.
