@@ -176,7 +176,7 @@ Time and totals:
 - Splitting intervals into touching pieces, or reordering them, gives the same report.
 
 Which rule gets a moment:
-- Each active moment goes to the highest-ranked rule that has reached its threshold and is allowed there by its confinement, or else to no rule. The proofs take "reached" as [src/timeline.stet](src/timeline.stet) defines it. That this matches the table of rules is only tested.
+- Each active moment goes to the highest-ranked rule that has reached its threshold and is allowed there by its confinement, or else to no rule. The proofs take "reached" as [src/promises/timeline.stet](src/promises/timeline.stet) defines it. That this matches the table of rules is only tested.
 - No rule gets a moment outside its threshold's windows, or where its confinement bars it.
 - Ignored time never counts toward a rule's threshold: every moment that a rule gets, it would also get as the only rule, with the ignored time never worked. Ignored time can still change which other rule gets a later minute, and so whether that minute counts.
 - After a gap that's longer than its longest break, an `:in_shift(after: 8h, …)` rule gets nothing for at least 8 hours, and likewise for any amount.

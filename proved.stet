@@ -1,14 +1,16 @@
 // Rules that compare two calls. This file is only here for its proofs.
 
 import ./hours { Calendar, Interval, Policy, Report, Rule, classify }
-import ./src/independence {
-  agree_on_named_sets, agree_where_needed, ignores_same_time, labels_decide_stretches,
-  leaves_out_ignored, rule_keeps_its_time, rules_leave_no_choice, shift_keeps_its_time,
-}
 import ./src/intervals { is_active, is_well_formed, join_touching, joined_form_is_unique }
+import ./src/promises/comparisons {
+  agree_on_named_sets, agree_where_needed, ignores_same_time, leaves_out_ignored,
+}
 import ./src/promises/obedience { goes_to_rank_or_above }
+import ./src/promises/timeline { goes_to }
+import ./src/proofs/independence {
+  labels_decide_stretches, rule_keeps_its_time, rules_leave_no_choice, shift_keeps_its_time,
+}
 import ./src/report { micros_within, periods_add_up }
-import ./src/timeline { goes_to }
 
 // Any two ways of writing the same time give the same report, or are both refused. So it changes
 // nothing to split an interval into touching pieces, or to reorder them.

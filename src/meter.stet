@@ -7,11 +7,11 @@ part proofs/meter
 
 import ./calendar { Calendar, Position }
 import ./policy { is_in_range }
+import ./promises/timeline { Timeline, start_of_time }
+import ./proofs/progress { carries_over, has_gap, has_step, progress_after_step, run_lasts }
+import ./proofs/rests { is_latest_short_rest, rest_over_activity }
 import ./rule { RestPremium, Rule, Run, is_told_to_ignore }
 import ./rule_windows { is_allowed }
-import ./timeline {
-  Timeline, carries_over, progress_after_step, rest_over_activity, run_lasts, start_of_time,
-}
 
 // The day and the week that the latest counted time was in, and when it ended.
 data LatestCounted { day: Size, week: Size, end: Moment }

@@ -6,7 +6,7 @@ import ../intervals { is_active }
 import ../rule { Rule }
 import ../rule_windows { is_barred }
 import ../stretches { Stretch }
-import ../timeline { Timeline, goes_to }
+import ./timeline { Timeline, goes_to }
 
 pub spec fn obey_rules(stretches: [Stretch], calendar: Calendar, rules: [Rule]) -> Bool {
   every rank, rule in rules {

@@ -6,9 +6,10 @@ import ../promises/obedience {
   is_neither_early_nor_late, is_obeyed, keep_to_their_shifts, keeps_to_its_windows, may_get,
   obey_rules,
 }
+import ../promises/timeline { Timeline, goes_to }
 import ../rule { Rule }
 import ../stretches { Stretch }
-import ../timeline { Timeline, goes_to, shift_progress_is_bounded }
+import ./shifts { shift_progress_is_bounded }
 
 pub proof fn obeyed_rules_keep_to_windows(
   stretches: List<Stretch>,

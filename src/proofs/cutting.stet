@@ -4,10 +4,10 @@ import ../calendar { Calendar, Position }
 import ../meter { Meter, gap_keeps_step, reading_holds, record_keeps_step }
 import ../policy { Policy }
 import ../promises/obedience { is_obeyed, obey_rules, ranks_at_least }
+import ../promises/timeline { Timeline, goes_to }
 import ../rule { Rule, is_told_to_ignore }
 import ../rule_windows { is_barred, sees_no_edge }
 import ../stretches { Stretch, are_in_order }
-import ../timeline { Timeline, goes_to }
 
 // All that the cutting needs to know of its meters and stretches, once it has reached `now`. It's
 // said of every way that the stretches could go on, so that adding one disturbs nothing earlier.

@@ -32,13 +32,13 @@ spec fn Meter.shows_rest(self, timeline: Timeline, now: Moment) -> Bool {
     and timeline.counts(stopped - 1)
     and timeline.counts_none(stopped, now.micros())
     and @short_rest.has_rest_gap == timeline.has_rest_gap(stopped, now.micros())
-    and timeline.is_latest_short_rest(@short_rest.began, stopped)
+    and is_latest_short_rest(timeline, @short_rest.began, stopped)
 }
 
 proof fn meter_finds_short_rest(meter: Meter, timeline: Timeline, now: Moment) {
   require meter.is_in_step(timeline, now)
   claim if meter.rule.threshold is :short_rest(minimum, _, _) {
-    timeline.is_latest_short_rest(meter.start_of_short_rest(minimum, now), now.micros())
+    is_latest_short_rest(timeline, meter.start_of_short_rest(minimum, now), now.micros())
   }
 }
 
@@ -50,7 +50,7 @@ internal proof fn record_keeps_step(
   end: Moment,
   claimant: Text?,
 ) {
-  require was.is_in_step(timeline, at.now), timeline.has_step(at, end, claimant)
+  require was.is_in_step(timeline, at.now), has_step(timeline, at, end, claimant)
   require meter.has_recorded(was, timeline.calendar, at, end, claimant)
   claim meter.is_in_step(timeline, end)
 
@@ -74,7 +74,7 @@ internal proof fn gap_keeps_step(
   start: Moment,
   end: Moment,
 ) {
-  require was.is_in_step(timeline, start), timeline.has_gap(start.micros(), end.micros())
+  require was.is_in_step(timeline, start), has_gap(timeline, start.micros(), end.micros())
   require meter.has_recorded_gap(was, end - start)
   claim meter.is_in_step(timeline, end)
 }
@@ -88,7 +88,7 @@ internal proof fn reading_holds(
   claimant: Text?,
   inside: Position,
 ) {
-  require meter.is_in_step(timeline, at.now), timeline.has_step(at, end, claimant)
+  require meter.is_in_step(timeline, at.now), has_step(timeline, at, end, claimant)
   require timeline.calendar.locates(inside), at.now <= inside.now < end
 
   is_ignored = is_told_to_ignore(meter.rule, claimant)

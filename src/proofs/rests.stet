@@ -1,16 +1,21 @@
 // How a short rest begins and ends, over activity and over gaps.
 
-part of timeline
+import ../policy { is_in_range }
+import ../promises/timeline { Timeline }
+import ./progress { counts_all }
 
 // The latest short rest that `now` follows began at `began`, which is none if there's no such rest.
-internal spec fn Timeline.is_latest_short_rest(self, began: Moment?, now: Int) -> Bool {
-  (if began is some(latest) { @follows_short_rest(latest.micros(), now) }) and every other: Int {
-    if @follows_short_rest(other, now) { began is some(latest) and other <= latest.micros() }
-  }
+pub spec fn is_latest_short_rest(timeline: Timeline, began: Moment?, now: Int) -> Bool {
+  (if began is some(latest) { timeline.follows_short_rest(latest.micros(), now) })
+    and every other: Int {
+      if timeline.follows_short_rest(other, now) {
+        began is some(latest) and other <= latest.micros()
+      }
+    }
 }
 
 // Activity never starts a short rest, and counted activity never ends one.
-internal proof fn rest_over_activity(timeline: Timeline, from: Int, to: Int) {
+pub proof fn rest_over_activity(timeline: Timeline, from: Int, to: Int) {
   require is_in_range(timeline.rule.threshold), from <= to
   require every time in from..to { timeline.is_active(time) }
   claim every began: Int {
@@ -18,7 +23,7 @@ internal proof fn rest_over_activity(timeline: Timeline, from: Int, to: Int) {
   }
 
   claim every began: Int {
-    if timeline.counts_all(from, to) and timeline.follows_short_rest(began, from) {
+    if counts_all(timeline, from, to) and timeline.follows_short_rest(began, from) {
       timeline.follows_short_rest(began, to)
     }
   }

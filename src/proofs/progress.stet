@@ -1,27 +1,32 @@
 // How a rule's progress changes over time that it counts, and over time that it doesn't.
 
-part of timeline
+import ../calendar { Calendar, Position }
+import ../needs { depends_on }
+import ../policy { is_in_range }
+import ../promises/timeline { Timeline }
+import ../rule { Run, Threshold, is_told_to_ignore }
+import ../rule_windows { sees_no_edge }
 
-internal spec fn Timeline.counts_all(self, from: Int, to: Int) -> Bool {
-  every time in from..to { @counts(time) }
+pub spec fn counts_all(timeline: Timeline, from: Int, to: Int) -> Bool {
+  every time in from..to { timeline.counts(time) }
 }
 
 // From `at` to `end` there's no boundary or edge, and there's activity that went to `claimant`.
-internal spec fn Timeline.has_step(self, at: Position, end: Moment, claimant: Text?) -> Bool {
+pub spec fn has_step(timeline: Timeline, at: Position, end: Moment, claimant: Text?) -> Bool {
   (from, to) = (at.now.micros(), end.micros())
-  @calendar.is_step(at, end)
-    and sees_no_edge(@rule, @calendar, at.now, end)
-    and (every time in from..to { @is_active(time) })
-    and if is_told_to_ignore(@rule, claimant) {
-      @counts_none(from, to)
+  timeline.calendar.is_step(at, end)
+    and sees_no_edge(timeline.rule, timeline.calendar, at.now, end)
+    and (every time in from..to { timeline.is_active(time) })
+    and if is_told_to_ignore(timeline.rule, claimant) {
+      timeline.counts_none(from, to)
     } else {
-      @counts_all(from, to)
+      counts_all(timeline, from, to)
     }
 }
 
 // Activity stops at `from`, and doesn't start again before `to`.
-internal spec fn Timeline.has_gap(self, from: Int, to: Int) -> Bool {
-  from < to and @is_active(from - 1) and @is_idle(from, to)
+pub spec fn has_gap(timeline: Timeline, from: Int, to: Int) -> Bool {
+  from < to and timeline.is_active(from - 1) and timeline.is_idle(from, to)
 }
 
 proof fn count_goes_on(timeline: Timeline, from: Int, middle: Int, to: Int) {
@@ -30,7 +35,7 @@ proof fn count_goes_on(timeline: Timeline, from: Int, middle: Int, to: Int) {
     timeline.counted(from, to) == timeline.counted(from, middle)
   }
 
-  claim if from <= middle and timeline.counts_all(middle, to) {
+  claim if from <= middle and counts_all(timeline, middle, to) {
     timeline.counted(from, to) == timeline.counted(from, middle) + to - middle
   }
 
@@ -40,15 +45,10 @@ proof fn count_goes_on(timeline: Timeline, from: Int, middle: Int, to: Int) {
 }
 
 // After counted time, progress is kept or lost as a whole until there's more.
-internal proof fn progress_after_step(
-  timeline: Timeline,
-  at: Position,
-  end: Moment,
-  later: Position,
-) {
+pub proof fn progress_after_step(timeline: Timeline, at: Position, end: Moment, later: Position) {
   require timeline.calendar.is_step(at, end), timeline.calendar.locates(later), end <= later.now
   require sees_no_edge(timeline.rule, timeline.calendar, at.now, end)
-  require timeline.counts_all(at.now.micros(), end.micros())
+  require counts_all(timeline, at.now.micros(), end.micros())
   require timeline.counts_none(end.micros(), later.now.micros())
   claim timeline.progress(later)
     == if carries_over(timeline.rule.threshold, timeline.calendar, at, end, later) {
@@ -69,7 +69,7 @@ internal proof fn progress_after_step(
 }
 
 // Whether progress from `at` to `end` still stands at `later`, if nothing is counted in between.
-internal spec fn carries_over(
+pub spec fn carries_over(
   threshold: Threshold,
   calendar: Calendar,
   at: Position,
@@ -88,7 +88,7 @@ internal spec fn carries_over(
   }
 }
 
-internal spec fn run_lasts(run: Run, at: Position, later: Position) -> Bool {
+pub spec fn run_lasts(run: Run, at: Position, later: Position) -> Bool {
   later.day <= at.day + 1 and (run == :across_weeks or later.week == at.week)
 }
 
@@ -101,12 +101,7 @@ proof fn run_after_step(timeline: Timeline, run: Run, at: Position, end: Moment,
 
 // If a threshold is reached, it's also reached in any timeline that has counted the same time so
 // far, and has been idle at least as much.
-internal proof fn only_counted_time_matters(
-  a: Timeline,
-  b: Timeline,
-  at_a: Position,
-  at_b: Position,
-) {
+pub proof fn only_counted_time_matters(a: Timeline, b: Timeline, at_a: Position, at_b: Position) {
   threshold = a.rule.threshold
   now = at_a.now.micros()
 

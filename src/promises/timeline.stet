@@ -4,22 +4,17 @@
 //
 // Times are in microseconds here, and a span includes `from` but not `to`.
 
-part proofs/timeline, proofs/rests, proofs/shifts
-
-import ./calendar { Calendar, Position }
-import ./needs { depends_on }
-import ./policy { is_in_range }
-import ./rule { Rule, Run, Threshold, is_told_to_ignore }
-import ./rule_windows { sees_no_edge }
-import ./stretches { Stretch }
+import ../calendar { Calendar, Position }
+import ../rule { Rule, Run, is_told_to_ignore }
+import ../stretches { Stretch }
 
 // The stretches, as one rule sees them.
-internal spec data Timeline { stretches: List<Stretch>, calendar: Calendar, rule: Rule }
+pub spec data Timeline { stretches: List<Stretch>, calendar: Calendar, rule: Rule }
 
 // The earliest that a Moment can be.
-internal const start_of_time = -(1 << 59)
+pub const start_of_time = -(1 << 59)
 
-internal spec fn Timeline.has_reached(self, at: Position) -> Bool {
+pub spec fn Timeline.has_reached(self, at: Position) -> Bool {
   match @rule.threshold {
     :daily(after) | :weekly(after) | :run_of_days(after, _) | :in_shift(after, _) =>
       @progress(at) >= after.micros()
@@ -35,11 +30,11 @@ internal spec fn Timeline.has_reached(self, at: Position) -> Bool {
 }
 
 // The time that has gone toward the threshold.
-internal spec fn Timeline.progress(self, at: Position) -> Int {
+pub spec fn Timeline.progress(self, at: Position) -> Int {
   @counted(@count_start(at), at.now.micros())
 }
 
-spec fn Timeline.count_start(self, at: Position) -> Int {
+pub spec fn Timeline.count_start(self, at: Position) -> Int {
   match @rule.threshold {
     :daily(_) => @day_start(at.day)
     :weekly(_) => @week_start(at.week)
@@ -53,7 +48,7 @@ spec fn Timeline.count_start(self, at: Position) -> Int {
 
 // Where an `:in_shift` rule's shift starts. It goes back from `time` until nothing has been counted
 // for more than the longest break.
-spec fn Timeline.shift_start(self, longest_break: Int, time: Int) -> Int {
+pub spec fn Timeline.shift_start(self, longest_break: Int, time: Int) -> Int {
   claim result <= time
   decreases time - start_of_time
 
@@ -61,12 +56,12 @@ spec fn Timeline.shift_start(self, longest_break: Int, time: Int) -> Int {
   @shift_start(longest_break, time - 1)
 }
 
-internal spec fn Timeline.first_day_of_run(self, run: Run, at: Position) -> Int {
+pub spec fn Timeline.first_day_of_run(self, run: Run, at: Position) -> Int {
   @day_after_last_day_off(at.day, @run_limit(run, at))
 }
 
 // Goes back from `day` to one that has no counted time since `limit`.
-spec fn Timeline.day_after_last_day_off(self, day: Int, limit: Int) -> Int {
+pub spec fn Timeline.day_after_last_day_off(self, day: Int, limit: Int) -> Int {
   claim result <= day
 
   if day <= 0 or @counts_none(max(limit, @day_start(day - 1)), @day_start(day)) { return day }
@@ -74,17 +69,17 @@ spec fn Timeline.day_after_last_day_off(self, day: Int, limit: Int) -> Int {
 }
 
 // No time before this is part of the run.
-spec fn Timeline.run_limit(self, run: Run, at: Position) -> Int {
+pub spec fn Timeline.run_limit(self, run: Run, at: Position) -> Int {
   if run == :within_week { @week_start(at.week) } else { start_of_time }
 }
 
 // There was counted time up to `began`. Since then there's been a rest gap, but no full rest.
-spec fn Timeline.follows_short_rest(self, began: Int, now: Int) -> Bool {
+pub spec fn Timeline.follows_short_rest(self, began: Int, now: Int) -> Bool {
   @counts(began - 1) and @has_rest_gap(began, now) and not @has_full_rest(began, now)
 }
 
 // Whether the span has a gap in the activity that's longer than a short-rest rule's longest break.
-internal spec fn Timeline.has_rest_gap(self, from: Int, to: Int) -> Bool {
+pub spec fn Timeline.has_rest_gap(self, from: Int, to: Int) -> Bool {
   :short_rest(_, longest_break, _) = @rule.threshold else return false
   length = longest_break.micros() + 1
   any start in from..=to - length { @is_idle(start, start + length) }
@@ -96,7 +91,7 @@ spec fn Timeline.has_full_rest(self, from: Int, to: Int) -> Bool {
   any start in from..=to - minimum.micros() { @counts_none(start, start + minimum.micros()) }
 }
 
-spec fn Timeline.day_start(self, day: Int) -> Int {
+pub spec fn Timeline.day_start(self, day: Int) -> Int {
   @calendar.days.get(day - 1)?.micros() else start_of_time
 }
 
@@ -104,7 +99,7 @@ spec fn Timeline.week_start(self, week: Int) -> Int {
   @calendar.weeks.get(week - 1)?.micros() else start_of_time
 }
 
-spec fn Timeline.counted(self, from: Int, to: Int) -> Int {
+pub spec fn Timeline.counted(self, from: Int, to: Int) -> Int {
   claim 0 <= result <= max(0, to - from)
   decreases to - from
 
@@ -112,22 +107,22 @@ spec fn Timeline.counted(self, from: Int, to: Int) -> Int {
   @counted(from, to - 1) + if @counts(to - 1) { 1 } else { 0 }
 }
 
-internal spec fn Timeline.counts_none(self, from: Int, to: Int) -> Bool {
+pub spec fn Timeline.counts_none(self, from: Int, to: Int) -> Bool {
   every time in from..to { not @counts(time) }
 }
 
 // Whether there's activity at this time that the rule isn't told to ignore.
-internal spec fn Timeline.counts(self, time: Int) -> Bool {
+pub spec fn Timeline.counts(self, time: Int) -> Bool {
   any claimant: Text? {
     goes_to(@stretches, time, claimant) and not is_told_to_ignore(@rule, claimant)
   }
 }
 
-internal spec fn Timeline.is_idle(self, from: Int, to: Int) -> Bool {
+pub spec fn Timeline.is_idle(self, from: Int, to: Int) -> Bool {
   every time in from..to { not @is_active(time) }
 }
 
-internal spec fn Timeline.is_active(self, time: Int) -> Bool {
+pub spec fn Timeline.is_active(self, time: Int) -> Bool {
   any claimant: Text? { goes_to(@stretches, time, claimant) }
 }
 

@@ -1,22 +1,18 @@
-// What a rule's time doesn't depend on. None of this is compiled.
+// Why a rule's time doesn't depend on the things that proved.stet says it doesn't.
 
-import ./calendar { Calendar }
-import ./intervals { Interval, is_active }
-import ./needs { is_needed }
-import ./policy { Policy, is_in_range }
-import ./promises/obedience { goes_to_rank_or_above, is_obeyed, obey_rules, ranks_at_least }
-import ./rule { Rule, is_told_to_ignore, names_set }
-import ./stretches { Stretch, are_in_order, has_class_of_rule, have_no_needless_cut, is_classified }
-import ./timeline { Timeline, goes_to, only_counted_time_matters, start_of_time }
-
-// `counted` has the time of `stretches`, without what the rule is told to ignore.
-pub spec fn leaves_out_ignored(counted: [Interval], stretches: [Stretch], rule: Rule) -> Bool {
-  every moment: Moment {
-    is_active(counted, moment) == any stretch in stretches {
-      stretch.start <= moment < stretch.end and not is_told_to_ignore(rule, stretch.rule)
-    }
-  }
+import ../calendar { Calendar }
+import ../intervals { Interval, is_active }
+import ../policy { Policy, is_in_range }
+import ../promises/comparisons {
+  agree_on_named_sets, agree_where_needed, ignores_same_time, leaves_out_ignored,
 }
+import ../promises/obedience { goes_to_rank_or_above, is_obeyed, obey_rules, ranks_at_least }
+import ../promises/timeline { Timeline, goes_to, start_of_time }
+import ../rule { Rule }
+import ../stretches {
+  Stretch, are_in_order, has_class_of_rule, have_no_needless_cut, is_classified,
+}
+import ./progress { only_counted_time_matters }
 
 pub proof fn rule_keeps_its_time(
   all: List<Stretch>,
@@ -47,30 +43,6 @@ pub proof fn rule_keeps_its_time(
   if Moment.checked_from_micros(time) is some(now) {
     at = calendar.position(now)
     only_counted_time_matters(with_ignored, without, at, at)
-  }
-}
-
-pub spec fn agree_where_needed(a: Calendar, b: Calendar, rules: [Rule]) -> Bool {
-  (if is_needed(rules, :day) { a.days == b.days })
-    and (if is_needed(rules, :week) { a.weeks == b.weeks })
-    and agree_on_named_sets(a, b, rules)
-}
-
-pub spec fn agree_on_named_sets(a: Calendar, b: Calendar, rules: [Rule]) -> Bool {
-  every rule in rules {
-    every set: Text {
-      if names_set(rule, set) { a.sets.get(set) == b.sets.get(set) }
-    }
-  }
-}
-
-pub spec fn ignores_same_time(rule: Rule, a: [Stretch], b: [Stretch]) -> Bool {
-  every time: Int { is_ignored(rule, a, time) == is_ignored(rule, b, time) }
-}
-
-spec fn is_ignored(rule: Rule, stretches: [Stretch], time: Int) -> Bool {
-  any claimant: Text? {
-    goes_to(stretches, time, claimant) and is_told_to_ignore(rule, claimant)
   }
 }
 
