@@ -21,7 +21,7 @@ pub spec fn is_on_track(
   opaque
   meters.size == policy.rules.size and every finished: List<Stretch> {
     every rank, rule in policy.rules {
-      if agree_before(finished, stretches, now) {
+      if agree_before(finished, stretches, now.micros()) {
         is_followed(
           meters[rank],
           Timeline { stretches: finished, calendar, rule },
@@ -34,10 +34,11 @@ pub spec fn is_on_track(
   }
 }
 
-spec fn agree_before(a: [Stretch], b: [Stretch], now: Moment) -> Bool {
+// Both give each time before `end`, which is in microseconds, to the same rule.
+internal spec fn agree_before(a: [Stretch], b: [Stretch], end: Int) -> Bool {
   every time: Int {
     every claimant: Text? {
-      if time < now.micros() { goes_to(a, time, claimant) == goes_to(b, time, claimant) }
+      if time < end { goes_to(a, time, claimant) == goes_to(b, time, claimant) }
     }
   }
 }
@@ -123,7 +124,7 @@ pub proof fn stays_on_track(
 
   prove every finished: List<Stretch> {
     every rank, rule in policy.rules {
-      if agree_before(finished, after, stretch.end) {
+      if agree_before(finished, after, stretch.end.micros()) {
         is_followed(
           meters[rank],
           Timeline { stretches: finished, calendar, rule },
@@ -194,7 +195,7 @@ pub proof fn gap_stays_on_track(
   prove goes_to(stretches, start.micros() - 1, stretches[stretches.size - 1].rule)
   prove every finished: List<Stretch> {
     every rank, rule in policy.rules {
-      if agree_before(finished, stretches, end) {
+      if agree_before(finished, stretches, end.micros()) {
         is_followed(
           meters[rank],
           Timeline { stretches: finished, calendar, rule },
@@ -227,5 +228,5 @@ pub proof fn ends_in_obedience(
   claim obey_rules(stretches, calendar, policy.rules)
 
   // One way for the stretches to go on is to stop here.
-  prove agree_before(stretches, stretches, end)
+  prove agree_before(stretches, stretches, end.micros())
 }

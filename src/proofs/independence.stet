@@ -12,6 +12,7 @@ import ../rule { Rule }
 import ../stretches {
   Stretch, are_in_order, has_class_of_rule, have_no_needless_cut, is_classified,
 }
+import ./cutting { agree_before }
 import ./progress { only_counted_time_matters }
 
 pub proof fn rule_keeps_its_time(
@@ -95,7 +96,7 @@ pub proof fn rules_leave_no_choice(
   require every stretch in a { has_class_of_rule(stretch, policy) }
   require every stretch in b { has_class_of_rule(stretch, policy) }
   require every moment: Moment { is_classified(a, moment) == is_classified(b, moment) }
-  claim agree_up_to(a, b, time)
+  claim agree_before(a, b, time + 1)
   decreases time - start_of_time + 1
 
   if time >= start_of_time {
@@ -116,14 +117,6 @@ pub proof fn rules_leave_no_choice(
   }
 }
 
-spec fn agree_up_to(a: [Stretch], b: [Stretch], last: Int) -> Bool {
-  every time: Int {
-    every claimant: Text? {
-      if time <= last { goes_to(a, time, claimant) == goes_to(b, time, claimant) }
-    }
-  }
-}
-
 proof fn same_claimant(
   a: List<Stretch>,
   b: List<Stretch>,
@@ -136,7 +129,7 @@ proof fn same_claimant(
 ) {
   rules = policy.rules
 
-  require agree_where_needed(calendar_a, calendar_b, rules), agree_up_to(a, b, now.micros() - 1)
+  require agree_where_needed(calendar_a, calendar_b, rules), agree_before(a, b, now.micros())
   require obey_rules(a, calendar_a, rules), obey_rules(b, calendar_b, rules)
   require goes_to(a, now.micros(), in_a), goes_to(b, now.micros(), in_b)
 
