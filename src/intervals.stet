@@ -1,5 +1,7 @@
 // Intervals of activity, and the one form that they're put in before they're classified.
 
+part proofs/intervals
+
 // The time from `start` up to, but not including, `end`.
 pub data Interval { start: Moment, end: Moment }
 
@@ -113,18 +115,4 @@ pub spec fn are_apart(activity: [Interval]) -> Bool {
     and every later in 0..activity.size {
       every earlier in 0..later { activity[earlier].end < activity[later].start }
     }
-}
-
-// There's only one way to write some time as intervals that are apart.
-pub proof fn joined_form_is_unique(a: [Interval], b: [Interval]) {
-  require are_apart(a), are_apart(b)
-  require every moment: Moment { is_active(a, moment) == is_active(b, moment) }
-  claim a == b
-  decreases a.size
-
-  if a.size > 0 {
-    prove is_active(a, a[0].start) and not is_active(a, a[0].end)
-  }
-
-  if a.size > 0 and b.size > 0 { joined_form_is_unique(a[1..], b[1..]) }
 }

@@ -1,5 +1,7 @@
 // Stretches, with a total for each class.
 
+part proofs/report
+
 import ./intervals { Interval }
 import ./stretches { Stretch, are_in_order, classified_micros, have_no_needless_cut }
 
@@ -88,33 +90,6 @@ fn overlapping(stretches: [Stretch], period: Interval) -> [Stretch] {
 fn part_within(stretch: Stretch, period: Interval) -> Stretch? {
   (start, end) = (max(stretch.start, period.start), min(stretch.end, period.end))
   if start < end { Stretch { ..stretch, start, end } } else { none }
-}
-
-proof fn parts_stay_in_order(stretches: [Stretch], period: Interval) {
-  require are_in_order(stretches), have_no_needless_cut(stretches)
-
-  parts = stretches.filter_map(stretch => part_within(stretch, period))
-  claim are_in_order(parts) and have_no_needless_cut(parts)
-}
-
-proof fn parts_add_up(stretches: [Stretch], class: Text, period: Interval) {
-  claim micros_of_class(stretches.filter_map(stretch => part_within(stretch, period)), class)
-    == micros_within(stretches, class, period)
-
-  if stretches.size > 0 { parts_add_up(stretches[..stretches.size - 1], class, period) }
-}
-
-pub proof fn periods_add_up(
-  stretches: [Stretch],
-  class: Text,
-  start: Moment,
-  middle: Moment,
-  end: Moment,
-) {
-  require start <= middle <= end
-  claim micros_within(stretches, class, Interval { start, end })
-    == micros_within(stretches, class, Interval { start, end: middle })
-      + micros_within(stretches, class, Interval { start: middle, end })
 }
 
 spec fn has_label(stretches: [Stretch], moment: Moment, class: Text, rule: Text?) -> Bool {

@@ -2,6 +2,53 @@
 
 part of meter
 
+// What `Meter.record` does to a meter.
+internal spec fn Meter.has_recorded(
+  self,
+  was: Meter,
+  calendar: Calendar,
+  at: Position,
+  end: Moment,
+  claimant: Text?,
+) -> Bool {
+  if is_told_to_ignore(was.rule, claimant) { return self == was }
+  @rule == was.rule
+    and @latest?.end == end
+    and not @short_rest.has_rest_gap
+    and (if @rule.threshold is :short_rest(minimum, _, _) {
+      @short_rest.began == was.start_of_short_rest(minimum, at.now)
+    })
+    and @has_added_time(was, calendar, at, end)
+}
+
+spec fn Meter.has_added_time(
+  self,
+  was: Meter,
+  calendar: Calendar,
+  at: Position,
+  end: Moment,
+) -> Bool {
+  every later: Position {
+    (@time_counted(calendar, later)
+        == if carries_over(@rule.threshold, calendar, at, end, later) {
+          was.time_counted(calendar, at) + (end - at.now)
+        } else {
+          0s
+        })
+      and if @rule.threshold is :consecutive_day(_, _, run) {
+        @first_day_of_run(run, later)
+          == if run_lasts(run, at, later) { was.first_day_of_run(run, at) } else { later.day }
+      }
+  }
+}
+
+// A gap can be a rest gap, and changes nothing else.
+internal spec fn Meter.has_recorded_gap(self, was: Meter, gap: Duration) -> Bool {
+  is_rest_gap = was.rule.threshold is :short_rest(_, longest_break, _) and gap > longest_break
+  has_rest_gap = was.short_rest.has_rest_gap or is_rest_gap
+  self == Meter { ..was, short_rest: ShortRest { ..was.short_rest, has_rest_gap } }
+}
+
 // The meter has taken in all of the timeline before `now`.
 internal spec fn Meter.is_in_step(self, timeline: Timeline, now: Moment) -> Bool {
   opaque
