@@ -2,15 +2,12 @@
 
 This Stet package works out which of a person's or a rented machine's hours are regular, and which earn overtime or another premium. You give it the time worked and your contract's rules, for days, weeks, shifts, runs of days, short rests, holidays, weekends and nights. It cuts the time exactly where the rate changes, and returns each stretch with its class and the rule behind it, and a total for each class.
 
-It's [proved](#whats-proved) that no time is lost or paid twice, and that the highest rule that applies gets each moment. When a rule applies, and most of the work with time zones, are [only tested](#whats-only-tested).
+It's [proved](#whats-proved) that no time is lost or paid twice, and that the highest rule that applies gets each moment. Just when each rule applies, and most of the work with time zones, are [only tested](#whats-only-tested).
 
 Add it to your program with `stet add PATH/TO/THIS/FOLDER local/hours`.
 
 ## Running a pay period
-1. Put your rules in a `Policy`, in order of rank.
-2. Make a `Calendar` that covers the period and its history.
-3. Pass one person's or machine's activity to `classify`, **with the history before the period.**
-4. Keep just the period with `during`.
+Put your rules in a `Policy`, and make a `Calendar`. Pass one person's or machine's activity to `classify`, **with the history before the period,** and then keep just the period with `during`.
 
 This pay period starts on Saturday 16 January. That day is all overtime, because of the five before it.
 
@@ -72,7 +69,7 @@ Always pass the earlier part of the period's first day and first week. Pass the 
 
 Two kinds of rule need shifts as well. Each rule's own longest break decides where those begin, so go back to a gap that's longer than that.
 - For an `:in_shift` rule, pass the earlier part of the shift that the period starts in, even if it starts during a break.
-- For a `:short_rest` rule, pass the same, **and the shift before that one.** If the period starts between shifts, pass the last shift before it.
+- For a `:short_rest` rule, pass the earlier part of the shift that the period starts in, even if it starts during a break, **and the shift before that one.** If the period starts between shifts, pass the last shift before it.
 
 **That may not be enough if a rule ignores another,** as the weekly rule above does, since what it counts then depends on how the history was classified. For such a policy, go back to a gap in the activity that meets all of these:
 - It takes in a whole day off, the start of a week and a full rest.
@@ -194,39 +191,36 @@ Windows from one real zone that don't overlap on the clock face are never refuse
 If days start at 06:00 and `first` starts a week, 05:00 on that date is outside the calendar.
 
 ## What's proved
-No proof can show that a policy is what your contract means, or that you passed enough history and every window, and these say nothing of a call that runs out of memory. Otherwise they hold for every input, to the microsecond. The claims are in [hours.stet](hours.stet), [proved.stet](proved.stet) and src/.
+These hold for every input, to the microsecond, unless a call runs out of memory. No proof can show that a policy is what your contract means, or that you passed enough history and every window. The claims are in [hours.stet](hours.stet), [proved.stet](proved.stet) and src/.
 
-For the time and totals from `classify`:
-- Every active moment is in exactly one stretch, and no idle moment is in any. A stretch has the class of the rule that it names, or else the base class. Two stretches that touch never have the same rule.
-- There's a total for each of the policy's classes, and for no other. It's the length of that class's stretches, and the totals add up to the time supplied.
+**No time is lost or paid twice.**
+- Every active moment is in exactly one stretch, and no idle moment is in any. A stretch has its rule's class, or else the base class, and two that touch never have the same rule.
+- Just the policy's classes have totals. Each is the length of its stretches, and they add up to the time supplied.
 - Splitting intervals into touching pieces, or reordering them, gives the same report.
+- `during` keeps just the period's time, with the same classes and rules, and a total for each of the report's classes, in the same order. The totals of two touching periods add up to those of the whole.
 
-For which rule gets a moment:
-- Each active moment goes to the highest-ranked rule that has reached its threshold and is allowed there by its confinement, or else to no rule. The proofs take "reached" as [src/promises/timeline.stet](src/promises/timeline.stet) defines it. That this matches the table of rules is only tested.
-- No rule gets a moment outside its threshold's windows, or where its confinement bars it.
-- Ignored time never counts toward a rule's threshold: every moment that a rule gets, it would also get as the only rule, with the ignored time never worked. Ignored time can still change which other rule gets a later minute, and so whether that minute counts.
-- After a gap that's longer than its longest break, an `:in_shift(after: 8h, …)` rule gets nothing for at least 8 hours, and likewise for any amount.
-- If an `:in_shift` rule has `counts: :all` and isn't confined, unbroken activity beyond its amount goes to it or to a rule above it.
-- If an `:in_shift` rule has `counts: :all`, moving the starts of days and weeks can lose it a moment only to a rule above it. A rule that ignores another has this promise only while the ignored time stays the same. If it ignores a daily rule, moving the start of the day can cost it all of a shift's overtime.
-- Days or weeks that no rule needs can't change which rule gets any moment.
-- Sets that no rule names change neither the report, nor whether the call is refused.
+**The rules are obeyed,** with "reached" as [src/promises/timeline.stet](src/promises/timeline.stet) defines it.
+- Each active moment goes to the highest-ranked rule that has reached its threshold and is allowed there, or else to none. No rule gets a moment outside its threshold's windows, or where its confinement bars it.
+- Ignored time never counts: a rule would get each of its moments as the only rule, with the ignored time never worked. That time can still change which other rule gets a later minute, and so whether that minute counts.
+- After a gap that's longer than its longest break, an `:in_shift` rule gets nothing until its amount has passed. If it has `counts: :all` and isn't confined, unbroken activity beyond its amount goes to it or to a rule above it.
+- Moving the starts of days and weeks can lose an `:in_shift` rule a moment only to a rule above it, so long as the time that it ignores stays the same. If it ignores a daily rule, moving the start of the day can cost it all of a shift's overtime.
+- Days or weeks that no rule needs never change which rule gets a moment. Sets that no rule names change neither the report, nor whether the call is refused.
 
-For refusals:
-- `classify` always ends, and refuses exactly when there's one of these faults. It reports the first that applies, and what it names is really at fault:
+**These calls refuse exactly the faults that are listed.**
+- `classify` always ends. It reports the first of these that applies, and what it names is really at fault:
   1. An interval is backward, or two overlap.
   2. A rule names a set that the calendar lacks.
   3. Some activity is outside the days or weeks that the rules need. Daily, consecutive-day and run-of-days rules need days, as does any rule that names a set. Weekly rules and `:within_week` runs need weeks.
+- `Policy.new` refuses a repeated name, a rule that ignores itself or an unknown rule, a negative duration, a day below 1, or a short-rest rule whose longest break isn't shorter than its minimum. Otherwise it keeps the rules and the base class as given.
+- `add_set` refuses a name that's taken, a backward window, or two different windows that overlap. It then names the set and what's really at fault, and changes nothing.
 
-For the other calls:
-- `during` keeps all of the period's time and no other, with the same classes and rules. It has a total for each of the report's classes, in the same order, which is that class's time in the period. The totals of two touching periods add up to those of the whole.
-- `Policy.new` keeps the rules and the base class as given. It refuses exactly the policies that have a repeated name, a rule that ignores itself or an unknown rule, a negative duration, a day below 1, or a short-rest rule whose longest break isn't shorter than its minimum.
-- `Calendar.new` keeps just the boundaries given, in order and once each.
-- `add_set` keeps just the windows given that aren't empty, in order and once each, and leaves the days, weeks and other sets alone. It refuses exactly a name that's taken, a backward window, or two different windows that overlap. It then names the set and what's really at fault, and changes nothing.
+**A calendar has what you gave it.**
+- `Calendar.new` keeps just the boundaries given, in order and once each. `add_set` does the same with the windows that aren't empty, and leaves the rest of the calendar alone.
 - The windows from one call of `windows_on_dates` or `windows_on_weekdays` are never refused as backward or overlapping, whatever the clocks do.
-- In the years 1 to 9998, the function that places every local boundary and window's edge gives a time's first showing, or if the clocks never show it, the moment when they first jump past it. Giving it the right dates and times is only tested.
+- In the years 1 to 9998, the function that places every local boundary and window's edge gives a time's first showing, or if it has none, the first jump past it. Giving it the right dates and times is only tested.
 
 ## What's only tested
-- Examples check that "reached" means what the table of rules says. So do 3,000 random policies, which are compared with a separate model in steps of a minute and of a microsecond, both whole and through `during`. A third have no windows, a third have windows, and a third have both windows and `:in_shift` rules.
+- Only tests check that "reached" means what the table of rules says. Besides examples, 3,000 random policies with rules of every kind are compared with a separate model, in steps of a minute and of a microsecond, both whole and through `during`.
 - The advice on history is tried on those policies with `counts: :all`, for a period that starts at each step. The advice for a policy in which a rule ignores another isn't tested.
 - The proofs take a calendar as it comes, so only tests check that `calendar_in_zone`, `windows_on_dates` and `windows_on_weekdays` make the right boundaries and windows.
 - Windows that were made separately are put in one set around every clock change from 1800 to 2039 in every zone, and in made-up zones with jumps of up to 80 hours.
@@ -235,4 +229,4 @@ For the other calls:
 - The examples on this page run, and print what it shows.
 
 ## Made-up zones
-If you make a `Zone` of your own, windows from separate calls can be refused as overlapping though they're apart on the clock face. That happens only if its clocks go back to a time that they've jumped over, or change on the first or last date that a `Date` can hold. No real zone does either. A time counts as skipped only if the clocks never show it, so a time that they go back to means that showing.
+In a `Zone` of your own, windows from separate calls can be refused as overlapping though they're apart on the clock face, but only if its clocks go back to a time that they've jumped over, or change on the first or last date that a `Date` can hold. No real zone does either. A time counts as skipped only if the clocks never show it, so a time that they go back to means that showing.
