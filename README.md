@@ -197,7 +197,7 @@ These hold for every input, to the microsecond, unless a call runs out of memory
 - Every active moment is in exactly one stretch, and no idle moment is in any. A stretch has its rule's class, or else the base class, and two that touch never have the same rule.
 - Just the policy's classes have totals. Each is the length of its stretches, and they add up to the time supplied.
 - Splitting intervals into touching pieces, or reordering them, gives the same report.
-- `during` keeps just the period's time, with the same classes and rules, and a total for each of the report's classes, in the same order. The totals of two touching periods add up to those of the whole.
+- `during` keeps just the period's time, with the same classes and rules. It totals that time for each of the report's classes, in the same order. The totals of two touching periods add up to those of the whole.
 
 **The rules are obeyed,** with "reached" as [src/promises/timeline.stet](src/promises/timeline.stet) defines it.
 - Each active moment goes to the highest-ranked rule that has reached its threshold and is allowed there, or else to none. No rule gets a moment outside its threshold's windows, or where its confinement bars it.
